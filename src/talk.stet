@@ -1,0 +1,88 @@
+// Handles one connection: it sends the guest's outbox, reads a line, and carries it out.
+import net
+import shared_state { Tx }
+import tasks
+import server/listener
+import ./command { Command, Mistake }
+import ./inn { Inn, Shared }
+import ./mail { GuestId }
+
+const max_line_size = 500
+const welcome = "Welcome to Salt and Sponges. Type: join NAME"
+
+pub const options: listener.Options = listener.Options {
+  idle_timeout: 1h,  // Players only listen while they wait for their friends.
+  shutdown_timeout: 4s,
+  files_per_connection: 0,
+  memory_per_connection: 160 << 10,  // a full outbox, and another that's being sent
+  limits: tasks.Limits { cpu: :per_slice(10s), memory: 4 << 20 },
+}
+
+// However the connection ends, even in a panic, its Guest is dropped and gives up its place.
+unique type Guest { id: GuestId } cleanup leave(id)
+
+fn leave(guest: GuestId) {
+  shared_state.change(Shared, (inn, tx) => inn.leave(edit tx, guest))
+}
+
+fn tell(guest: GuestId, text: Str) {
+  shared_state.change(Shared, (inn, tx) => inn.mail.tell(edit tx, guest, text))
+}
+
+pub fn handle_connection(edit connection: listener.Connection) {
+  guest = Guest { id: shared_state.change(Shared, (inn, _) => inn.mail.add_guest()) }
+  tell(guest.id, welcome)
+  loop {
+    outbox = shared_state.change(Shared, (inn, _) => inn.mail.take_outbox(guest.id))
+    connection.send(outbox.text)
+    if outbox.is_last { return }
+
+    connection.mark_idle()  // A shutdown doesn't wait for a connection that is between lines.
+    line = next_line(edit connection, guest.id) else continue
+    obey(guest.id, line)
+  }
+}
+
+// Returns none if there's something to send first.
+fn next_line(edit connection: listener.Connection, guest: GuestId) -> List<u8>? {
+  connection.read_line_or(
+    max_line_size,
+    mail.notify_for(guest),
+    () => shared_state.read(Shared, inn => inn.mail.has_lines(guest)),
+  ) catch :too_long {
+    connection.skip_line()
+    tell(guest, "! That line is over {max_line_size} bytes long.")
+    none
+  }
+}
+
+fn obey(guest: GuestId, line: [u8]) {
+  {
+    parsed = command.parse(line) else return
+    shared_state.change(Shared, (inn, tx) => run(edit inn, edit tx, guest, parsed))
+  } catch failure {
+    advice = match failure {
+      Mistake(mistake) => mistake.advice
+      inn.Refusal(refusal) => refusal.advice
+    }
+
+    tell(guest, "! {advice}")
+  }
+}
+
+fn run(edit inn: Inn, edit tx: Tx, guest: GuestId, command: Command) {
+  match command {
+    :join(name, caravan) => inn.join(edit tx, guest, caravan, name)
+    :say(speech) => inn.say(edit tx, guest, speech)
+    :quit => inn.mail.dismiss(edit tx, guest, "Goodbye.")
+  }
+}
+
+pub fn send_goodbye(socket: net.Conn, reason: listener.EndReason) {
+  match reason {
+    :full => _ = Net.write(socket, "The server is full. Try again later.\r\n")
+    :idle => _ = Net.write(socket, "You've been silent for too long. Goodbye.\r\n")
+    :draining => _ = Net.write(socket, "The server is shutting down. Goodbye.\r\n")
+    :too_long | :stopped(_) | :closed | :aborted => {}
+  }
+}
