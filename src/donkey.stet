@@ -1,0 +1,58 @@
+// The shared donkey, and the bags on its back.
+import ./bag { Bag, Goods, gained_nothing, true_weight }
+import ./road { Fork, Road }
+
+// A trader's position in the caravan, and their bag's on the donkey.
+pub type Seat = Size
+
+pub type Donkey { pub readonly bags: List<Bag> }
+  claim every method { carries_nothing_new(old self, self) }
+
+pub spec fn carries_nothing_new(was: Donkey, now: Donkey) -> Bool {
+  now.bags.size == was.bags.size
+    and every seat in 0..was.bags.size { gained_nothing(was.bags[seat], now.bags[seat]) }
+}
+
+pub spec fn true_load(donkey: Donkey) -> Int { donkey.bags.sum(bag => true_weight(bag)) }
+
+pub spec fn is_overloaded(donkey: Donkey, fork: Fork, road: Road) -> Bool {
+  share = match road {
+    :ford => fork.ford
+    :bridge => fork.bridge
+    :climb => fork.climb
+  }
+
+  true_load(donkey) > share * donkey.bags.size
+}
+
+pub fn Donkey.new(cargo: [Goods]) -> Donkey { Donkey { bags: cargo.map(goods => Bag(goods)) } }
+
+pub fn Donkey.load(self) -> Int {
+  claim result == true_load(self)
+
+  @bags.sum(bag => bag.weight())
+}
+
+pub fn Donkey.limit(self, fork: Fork, road: Road) -> Int { fork.share(road) * @bags.size }
+
+pub fn Donkey.balks(self, fork: Fork, road: Road) -> Bool {
+  claim result == is_overloaded(self, fork, road)
+
+  @load() > @limit(fork, road)
+}
+
+pub fn Donkey.cross(edit self, road: Road) {
+  for edit bag in @bags {
+    match road {
+      :ford => bag.soak()
+      :bridge => bag.air()
+      :climb => {
+        bag.dry_out()
+        bag.jolt()
+      }
+    }
+  }
+}
+
+// Returns what was thrown out of that seat's bag.
+pub fn Donkey.cut_down(edit self, seat: Seat, share: Size) -> Goods { @bags[seat].cut_down(share) }

@@ -1,0 +1,41 @@
+// The forks between the inn and the market.
+import random { Rng }
+
+pub const fork_count = 5
+
+pub type Road = ford | bridge | climb
+
+pub type Share = Int where 0 <= it <= 100  // pounds for each bag
+
+// Each road's limit is given for one bag, so that a fork suits a caravan of any size.
+pub data Fork { ford: Share, bridge: Share, climb: Share, toll: u8 }
+
+pub fn Fork.share(self, road: Road) -> Share {
+  match road {
+    :ford => @ford
+    :bridge => @bridge
+    :climb => @climb
+  }
+}
+
+// The donkey tires as it goes, so the limits tend to fall along the route.
+pub fn draw_route(edit rng: Rng) -> List<Fork> {
+  var route = List<Fork>()
+  for tiredness in 0..fork_count {
+    route.push(Fork {
+      ford: rng.between(15, 20) - tiredness,
+      bridge: rng.between(15, 20) - tiredness,
+      climb: rng.between(13, 18) - tiredness,
+      toll: u8(rng.between(2, 5)),
+    })
+  }
+
+  route
+}
+
+test "every road lets each bag keep something" (seed: u64) {
+  var rng = random.new(seed)
+  route = draw_route(edit rng)
+  expect route.size == 5
+  expect route.all(fork => Road.all.all(road => fork.share(road) >= 9))
+}
