@@ -1,0 +1,85 @@
+import ./bag { Bag }
+import ./news { Event }
+
+const easy = Fork { ford: 30, bridge: 30, climb: 30, toll: 3 }
+const spare = Goods { wool: 3, pots: 3 }
+const cargo = [Goods { salt: 6 }, Goods { sponges: 6 }, Goods { wool: 6 }, Goods { pots: 6 }]
+
+fn unpacked(route: List<Fork>) -> Game {
+  var news = News()
+  Game([spare; 4], route, edit news)
+}
+
+// The traders make these moves in seat order. Returns the news of the last one.
+fn Game.play_all(edit self, moves: List<Move>) -> News {
+  var news = News()
+  for seat, move in moves {
+    news = News()
+    @play(seat, move, edit news)
+  }
+
+  news
+}
+
+fn packed(route: List<Fork>) -> Game {
+  var game = unpacked(route)
+  _ = game.play_all(cargo.map(goods => Move.pack(goods)))
+  game
+}
+
+// Everyone declares the truth, and then votes.
+fn Game.vote_all(edit self, roads: List<Road>) -> News {
+  _ = @play_all(@donkey.bags.map(bag => Move.declare(bag.goods)))
+  @play_all(roads.map(road => Move.vote(road)))
+}
+
+fn Game.purses(self) -> List<Int> { @traders.map(trader => trader.purse) }
+
+test "once all have packed, each hears the total weight and sees only their own bag" {
+  var game = unpacked([easy])
+  news = game.play_all(cargo.map(goods => Move.pack(goods)))
+  expected: List<Event> = [
+    :moved(3),
+    :weighed(60),
+    :fork_reached(1, easy, 0),
+    :own_bag(Bag(cargo[1])),
+    :asked_to_declare,
+  ]
+  expect news.heard_by(1) == expected
+}
+
+test "a bag holds exactly six items, and can't be repacked on the road" {
+  var game = unpacked([easy]), news = News()
+  expect game.play(0, :pack(Goods { salt: 5, wool: each(0, 2) }), edit news) fails :wrong_size
+  expect game.play(0, :vote(:ford), edit news) fails :out_of_turn
+  game = packed([easy])
+  expect game.play(0, :pack(spare), edit news) fails :out_of_turn
+}
+
+test "a vote can be changed until the last one is in" {
+  var game = packed([easy, easy])
+  _ = game.vote_all([:ford, :ford, :ford])
+  news = game.play_all([:vote(:climb), :vote(:climb), :vote(:ford), :vote(:bridge)])
+  expect news.heard_by(0).has(:crossed(:climb))
+}
+
+test "only those who voted for the bridge pay, and only if it's taken" {
+  var game = packed([easy, easy, easy])
+  _ = game.vote_all([:bridge, :ford, :bridge, :climb])
+  expect game.purses() == [-3, 0, -3, 0]
+
+  // Seat 1 is driving now, and breaks the tie.
+  news = game.vote_all([:bridge, :ford, :bridge, :ford])
+  expect news.heard_by(0).has(:crossed(:ford))
+  expect game.purses() == [-3, 0, -3, 0]
+}
+
+test "the market pays for what survived, less tolls" {
+  var game = packed([easy, easy])
+  _ = game.vote_all([:ford, :ford, :ford, :ford])
+  news = game.vote_all([:bridge, :bridge, :bridge, :ford])
+  some(:sold(sales, winners)) = news.heard_by(0).last() else panic("nothing was sold")
+  expect sales.map(sale => sale.total) == [37, 27, 27, 48]
+  expect winners == [3]
+  expect game.phase is :over
+}

@@ -1,0 +1,50 @@
+// What happens in a game, and who gets to hear of it.
+import ./bag { Bag, Goods }
+import ./donkey { Seat }
+import ./road { Fork, Road }
+
+pub type Move = pack(Goods) | declare(Goods) | vote(Road)
+
+// A trader's result. `purse` is what they had gained or lost on the road.
+pub data Sale { seat: Seat, bag: Bag, purse: Int, total: Int }
+
+pub type Event =
+  | asked_to_pack
+  | asked_to_declare
+  | asked_for_road
+  | noted(Move)  // your own secret move
+  | moved(Seat)  // someone else's
+  | declared(Seat, Goods)
+  | weighed(pounds: Int)
+  | own_bag(Bag)
+  | fork_reached(number: Int, fork: Fork, driver: Seat)
+  | road_chosen(Road, votes: List<Road?>)
+  | toll_paid(coins: Int, payers: List<Seat>)
+  | crossed(Road)
+  | sold(List<Sale>, winners: List<Seat>)
+
+type Audience = everyone | only(Seat) | all_but(Seat)
+
+pub type News { items: List<(Audience, Event)> = [] }
+
+pub fn News.new() -> News { News {} }
+
+pub fn News.announce(edit self, take event: Event) { @items.push((:everyone, event)) }
+
+pub fn News.whisper(edit self, seat: Seat, take event: Event) { @items.push((:only(seat), event)) }
+
+pub fn News.tell_others(edit self, seat: Seat, take event: Event) {
+  @items.push((:all_but(seat), event))
+}
+
+fn Audience.has(self, listener: Seat) -> Bool {
+  match self {
+    :everyone => true
+    :only(seat) => seat == listener
+    :all_but(seat) => seat != listener
+  }
+}
+
+pub fn News.heard_by(self, seat: Seat) -> List<Event> {
+  @items.filter_map(((audience, event)) => if audience.has(seat) { event } else { none })
+}
