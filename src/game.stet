@@ -3,18 +3,23 @@
 import ./bag { Goods, bag_size }
 import ./ballot
 import ./donkey { Donkey, Seat }
-import ./news { Move, News, Sale }
+import ./news { Move, News, Opening, Sale, Suspect }
 import ./road { Fork, Road }
 
 pub const min_traders = 4
 pub const max_traders = 7
+pub const fine = 2  // coins, between an opened bag's owner and each who voted to open it
 
-pub type Phase = packing | declaring | choosing | over
+pub type Phase = packing | declaring | choosing | balking(Road) | over
 
 data Trader {
-  purse: Int = 0,        // Tolls and fines can take this below zero.
-  move: Move? = none,    // in this turn
-  backed: Road? = none,  // at this fork
+  purse: Int = 0,      // Tolls and fines can take this below zero.
+  move: Move? = none,  // in this turn
+
+  // These are for the current fork.
+  declared: Goods? = none,
+  backed: Road? = none,
+  is_opened: Bool = false,
 }
 
 pub type Game {
@@ -28,6 +33,7 @@ pub type Game {
 pub table Refusal | advice: Str {
   out_of_turn     | "You can't do that now. Type look to see what's wanted."
   wrong_size      | "Pack exactly 6 items, as in: pack 2 salt 1 sponge 2 wool 1 pot"
+  already_opened  | "That bag has already been opened at this fork."
 }
 
 // A trader who doesn't pack carries their seat's bag from `spare_bags`.
@@ -56,6 +62,7 @@ fn Game.refusal(self, move: Move) -> Refusal? {
   match (@phase, move) {
     (:packing, :pack(goods)) => if goods.size() == bag_size { none } else { :wrong_size }
     (:declaring, :declare(_)) | (:choosing, :vote(_)) => none
+    (:balking(_), :open(seat)) => if @traders[seat].is_opened { :already_opened } else { none }
     else => :out_of_turn
   }
 }
@@ -66,6 +73,7 @@ pub fn Game.play(edit self, seat: Seat, move: Move, edit news: News) {
 
   @traders[seat].move = move
   if move is :declare(goods) {
+    @traders[seat].declared = goods
     news.announce(:declared(seat, goods))
   } else {
     news.whisper(seat, :noted(move))
@@ -83,6 +91,7 @@ fn Game.end_turn(edit self, edit news: News) {
       news.announce(:asked_for_road)
     }
     :choosing => @choose_road(edit news)
+    :balking(road) => @choose_bag(road, edit news)
     :over => {}
   }
 
@@ -100,6 +109,7 @@ fn Game.set_out(edit self, edit news: News) {
 
 fn Game.reach_fork(edit self, edit news: News) {
   @phase = :declaring
+  for edit trader in @traders { trader = Trader { purse: trader.purse } }
   news.announce(:fork_reached(@fork_index + 1, @fork(), @driver()))
   for seat, bag in @donkey.bags { news.whisper(seat, :own_bag(bag)) }
   news.announce(:asked_to_declare)
@@ -113,7 +123,54 @@ fn Game.choose_road(edit self, edit news: News) {
   votes = @traders.map(trader => trader.backed)
   road = ballot.winner(votes, @driver()) else :ford
   news.announce(:road_chosen(road, votes))
-  @cross(road, edit news)
+  @try_road(road, edit news)
+}
+
+fn Game.try_road(edit self, road: Road, edit news: News) {
+  if not @donkey.balks(@fork(), road) { return @cross(road, edit news) }
+
+  @phase = :balking(road)
+  news.announce(:balked(road, @donkey.load(), @donkey.limit(@fork(), road)))
+  news.announce(:asked_for_bag(@suspects(), @fork().share(road)))
+}
+
+fn Game.suspect(self, seat: Seat) -> Suspect { Suspect { seat, declared: @traders[seat].declared } }
+
+fn Game.suspects(self) -> List<Suspect> {
+  @seats_where(trader => not trader.is_opened).map(seat => @suspect(seat))
+}
+
+// If nobody votes, this is the bag that's opened: the driver's, or the next that hasn't been.
+fn Game.first_unopened(self) -> Seat {
+  unopened = @seats_where(trader => not trader.is_opened)
+  unopened.first_where(seat => seat >= @driver()) else unopened[0]
+}
+
+fn Game.choose_bag(edit self, road: Road, edit news: News) {
+  votes = @traders.map(trader => if trader.move is some(:open(seat)) { seat } else { none })
+  seat = ballot.winner(votes, @driver()) else @first_unopened()
+  news.announce(:bag_chosen(votes))
+  @open(seat, road, edit news)
+  news.announce(:weighed(@donkey.load()))
+  @try_road(road, edit news)
+}
+
+// Each bag is opened at most once at a fork, and is then within its share of the limit. So the
+// donkey walks on at the latest when all of them have been opened.
+fn Game.open(edit self, seat: Seat, road: Road, edit news: News) {
+  bag = @donkey.bags[seat]
+  was_honest = @traders[seat].declared == bag.goods
+  accusers = @seats_where(trader => trader.move == :open(seat)).filter(other => other != seat)
+  owed = if was_honest { fine } else { -fine }
+  for accuser in accusers {
+    @traders[accuser].purse -= owed
+    @traders[seat].purse += owed
+  }
+
+  thrown = @donkey.cut_down(seat, @fork().share(road))
+  @traders[seat].is_opened = true
+  suspect = @suspect(seat)
+  news.announce(:opened(Opening { suspect, bag, was_honest, accusers, coins: fine, thrown }))
 }
 
 fn Game.cross(edit self, road: Road, edit news: News) {

@@ -83,3 +83,49 @@ test "the market pays for what survived, less tolls" {
   expect winners == [3]
   expect game.phase is :over
 }
+
+// The 60 pounds of `cargo` are 4 too many for the climb, and exactly the bridge's limit.
+const steep = Fork { ford: 30, bridge: 15, climb: 14, toll: 3 }
+
+// Seat 0 hides its salt, the others tell the truth, and all vote to climb.
+fn balking() -> Game {
+  var game = packed([steep, easy])
+  _ = game.play_all([spare, cargo[1], cargo[2], cargo[3]].map(goods => Move.declare(goods)))
+  news = game.play_all(List.filled(4, Move.vote(:climb)))
+  expect news.heard_by(0).has(:balked(:climb, 60, 56))
+  game
+}
+
+fn Game.accuse(edit self, seats: List<Seat>) -> News {
+  @play_all(seats.map(seat => Move.open(seat)))
+}
+
+test "a load that's exactly at the limit crosses" {
+  var game = packed([steep, easy])
+  expect game.vote_all(List.filled(4, Road.bridge)).heard_by(0).has(:crossed(:bridge))
+}
+
+test "a liar pays each accuser, and is cut down to a fair share" {
+  var game = balking()
+  heard = game.accuse([3, 0, 0, 1]).heard_by(2)
+  expect game.purses() == [-4, 2, 2, 0]
+  expect game.donkey.bags[0].goods == Goods { salt: 3 }
+  expect heard.filter(event => event is :weighed(_)) == [:weighed(48), :weighed(42)]
+  expect heard.has(:crossed(:climb))
+}
+
+test "opening an honest, light bag costs the accusers, and the donkey balks again" {
+  var game = balking(), news = News()
+  expect game.accuse([1, 1, 1, 0]).heard_by(0).has(:balked(:climb, 60, 56))
+  expect game.purses() == [-2, 4, -2, 0]
+  expect game.donkey.bags[1].goods == cargo[1]
+  expect game.play(0, :open(1), edit news) fails :already_opened
+}
+
+test "those who voted for the bridge still pay after a balk" {
+  var game = packed([Fork { ..steep, bridge: 14 }, easy])
+  _ = game.vote_all([:ford, :bridge, :bridge, :climb])
+  expect game.purses() == [0, 0, 0, 0]
+  _ = game.accuse([0, 1, 2, 3])
+  expect game.purses() == [0, -3, -3, 0]
+}

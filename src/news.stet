@@ -3,7 +3,20 @@ import ./bag { Bag, Goods }
 import ./donkey { Seat }
 import ./road { Fork, Road }
 
-pub type Move = pack(Goods) | declare(Goods) | vote(Road)
+pub type Move = pack(Goods) | declare(Goods) | vote(Road) | open(Seat)
+
+// A bag that a vote may open, and what its owner declared at this fork.
+pub data Suspect { seat: Seat, declared: Goods? }
+
+// `coins` passed between the owner and each accuser: to the owner if honest, or else from them.
+pub data Opening {
+  suspect: Suspect,
+  bag: Bag,
+  was_honest: Bool,
+  accusers: List<Seat>,
+  coins: Int,
+  thrown: Goods,
+}
 
 // A trader's result. `purse` is what they had gained or lost on the road.
 pub data Sale { seat: Seat, bag: Bag, purse: Int, total: Int }
@@ -12,6 +25,7 @@ pub type Event =
   | asked_to_pack
   | asked_to_declare
   | asked_for_road
+  | asked_for_bag(List<Suspect>, share: Int)
   | noted(Move)  // your own secret move
   | moved(Seat)  // someone else's
   | declared(Seat, Goods)
@@ -19,6 +33,9 @@ pub type Event =
   | own_bag(Bag)
   | fork_reached(number: Int, fork: Fork, driver: Seat)
   | road_chosen(Road, votes: List<Road?>)
+  | balked(Road, load: Int, limit: Int)
+  | bag_chosen(votes: List<Seat?>)
+  | opened(Opening)
   | toll_paid(coins: Int, payers: List<Seat>)
   | crossed(Road)
   | sold(List<Sale>, winners: List<Seat>)
