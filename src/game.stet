@@ -13,6 +13,7 @@ pub const fine = 2  // coins, between an opened bag's owner and each who voted t
 pub type Phase = packing | declaring | choosing | balking(Road) | over
 
 data Trader {
+  has_left: Bool = false,
   purse: Int = 0,      // Tolls and fines can take this below zero.
   move: Move? = none,  // in this turn
 
@@ -28,6 +29,7 @@ pub type Game {
   route: List<Fork>,
   fork_index: Size = 0,
   pub readonly phase: Phase = :packing,
+  pub readonly turn: Int = 0,  // how many have ended
 }
 
 pub table Refusal | advice: Str {
@@ -80,7 +82,23 @@ pub fn Game.play(edit self, seat: Seat, move: Move, edit news: News) {
     news.tell_others(seat, :moved(seat))
   }
 
-  if @traders.all(trader => trader.move is not none) { @end_turn(edit news) }
+  if @awaited().is_empty() { @end_turn(edit news) }
+}
+
+// The bag stays on the donkey and a move that was made still counts, but nobody waits for more.
+pub fn Game.leave(edit self, seat: Seat, edit news: News) {
+  @traders[seat].has_left = true
+  if @awaited().is_empty() { @end_turn(edit news) }
+}
+
+// Ends the turn without those who haven't moved.
+pub fn Game.time_out(edit self, edit news: News) {
+  news.announce(:timed_out(@awaited()))
+  @end_turn(edit news)
+}
+
+fn Game.awaited(self) -> List<Seat> {
+  @seats_where(trader => trader.move is none and not trader.has_left)
 }
 
 fn Game.end_turn(edit self, edit news: News) {
@@ -96,6 +114,7 @@ fn Game.end_turn(edit self, edit news: News) {
   }
 
   for edit trader in @traders { trader.move = none }
+  @turn += 1
 }
 
 fn Game.set_out(edit self, edit news: News) {
@@ -109,7 +128,10 @@ fn Game.set_out(edit self, edit news: News) {
 
 fn Game.reach_fork(edit self, edit news: News) {
   @phase = :declaring
-  for edit trader in @traders { trader = Trader { purse: trader.purse } }
+  for edit trader in @traders {
+    trader = Trader { has_left: trader.has_left, purse: trader.purse }
+  }
+
   news.announce(:fork_reached(@fork_index + 1, @fork(), @driver()))
   for seat, bag in @donkey.bags { news.whisper(seat, :own_bag(bag)) }
   news.announce(:asked_to_declare)
@@ -198,7 +220,8 @@ fn Game.sell(edit self, edit news: News) {
     sales.push(Sale { seat, bag, purse, total: bag.value() + purse })
   }
 
-  best = sales.map(sale => sale.total).max()
-  winners = sales.filter(sale => sale.total == best).map(sale => sale.seat)
+  contenders = sales.filter(sale => not @traders[sale.seat].has_left)
+  best = contenders.map(sale => sale.total).max()
+  winners = contenders.filter(sale => sale.total == best).map(sale => sale.seat)
   news.announce(:sold(sales, winners))
 }

@@ -129,3 +129,47 @@ test "those who voted for the bridge still pay after a balk" {
   _ = game.accuse([0, 1, 2, 3])
   expect game.purses() == [0, -3, -3, 0]
 }
+
+test "when time runs out, the silent carry a spare bag and the donkey takes the ford" {
+  var game = unpacked([easy]), news = News()
+  game.play(1, :pack(cargo[1]), edit news)
+  game.time_out(edit news)
+  expect news.heard_by(0).has(:timed_out([0, 2, 3]))
+  expect game.donkey.bags.map(bag => bag.goods) == [spare, cargo[1], spare, spare]
+
+  for _ in 0..2 { game.time_out(edit news) }
+  expect news.heard_by(0).has(:crossed(:ford))
+  expect game.phase is :over
+}
+
+test "with no votes, bags are opened in turn from the driver's" {
+  var game = packed([easy, Fork { ..easy, ford: 9 }]), news = News()
+  for _ in 0..8 { game.time_out(edit news) }
+  opened = news.heard_by(0).filter_map(event => {
+    if event is :opened(opening) { opening.suspect.seat } else { none }
+  })
+
+  expect opened == [1, 2, 3, 0]
+  expect game.phase is :over
+}
+
+test "declaring nothing is fined like a lie, whatever was declared at the last fork" {
+  var game = packed([Fork { ..easy, toll: 0 }, steep]), news = News()
+  _ = game.vote_all(List.filled(4, Road.bridge))
+  game.time_out(edit news)
+  _ = game.play_all(List.filled(4, Move.vote(:climb)))
+  _ = game.accuse([0, 0, 0, 0])
+  expect game.purses() == [-6, 2, 2, 2]
+}
+
+test "nobody waits for a trader who has left, who can't win" {
+  var game = packed([easy]), news = News()
+  _ = game.play_all(List.filled(3, Move.declare(spare)))
+  game.leave(3, edit news)
+  expect game.phase is :choosing
+
+  news = game.play_all(List.filled(3, Move.vote(:ford)))
+  some(:sold(sales, winners)) = news.heard_by(0).last() else panic("nothing was sold")
+  expect sales.map(sale => sale.total) == [40, 30, 18, 48]
+  expect winners == [0]
+}

@@ -29,6 +29,7 @@ pub type Event =
   | noted(Move)  // your own secret move
   | moved(Seat)  // someone else's
   | declared(Seat, Goods)
+  | timed_out(late: List<Seat>)
   | weighed(pounds: Int)
   | own_bag(Bag)
   | fork_reached(number: Int, fork: Fork, driver: Seat)
