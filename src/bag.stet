@@ -7,9 +7,9 @@ pub type Count = Int where 0 <= it <= bag_size
 // For one item: its dry weight in pounds, the pounds of water that it holds for each level of
 // wetness, its price in coins, and the coins that it loses for each level of wetness.
 pub table Good | one: Str | pounds: u8 | soak: u8 | price: u8 | spoilage: u8 {
-  salt         | "salt"   | 4          | 0        | 10        | 0
-  sponges      | "sponge" | 1          | 2        | 5         | 0
-  wool         | "wool"   | 2          | 1        | 7         | 2
+  salt         | "salt"   | 4          | 0        | 12        | 0
+  sponges      | "sponge" | 1          | 2        | 7         | 0
+  wool         | "wool"   | 2          | 1        | 8         | 2
   pots         | "pot"    | 3          | 0        | 8         | 0
 }
 
@@ -91,22 +91,22 @@ pub fn Bag.weight(self) -> Int {
 // What the market pays.
 pub fn Bag.value(self) -> Int {
   spec wool_price = match @wetness {
-    :dry => 7
-    :damp => 5
-    :soaked => 3
+    :dry => 8
+    :damp => 6
+    :soaked => 4
   }
 
-  claim result == 10 * @goods.salt + 5 * @goods.sponges + wool_price * @goods.wool + 8 * @goods.pots
+  claim result == 12 * @goods.salt + 7 * @goods.sponges + wool_price * @goods.wool + 8 * @goods.pots
 
   @goods.total(good => good.value(@wetness))
 }
 
-// What's left once a third is lost, rounding the loss up.
-fn less_a_third(count: Count) -> Count { count * 2 / 3 }
+// What's left once a quarter is lost, rounding the loss up.
+fn less_a_quarter(count: Count) -> Count { count * 3 / 4 }
 
 pub fn Bag.soak(edit self) {
   @wetness = :soaked
-  @goods.salt = less_a_third(@goods.salt)
+  @goods.salt = less_a_quarter(@goods.salt)
 }
 
 pub fn Bag.air(edit self) {
@@ -121,7 +121,7 @@ pub fn Bag.dry_out(edit self) {
   @wetness = :dry
 }
 
-pub fn Bag.jolt(edit self) { @goods.pots = less_a_third(@goods.pots) }
+pub fn Bag.jolt(edit self) { @goods.pots = less_a_quarter(@goods.pots) }
 
 // Throws items out until the bag weighs no more than `share`, and returns them. The heaviest go
 // first, counting their water, and of those the cheapest.

@@ -2,17 +2,17 @@ const mixed = Goods { salt: 3, sponges: 1, wool: 1, pots: 1 }
 
 test "water shrinks salt and swells sponges, and drying only takes the water back" {
   var bag = Bag(mixed)
-  expect (bag.weight(), bag.value()) == (18, 50)
+  expect (bag.weight(), bag.value()) == (18, 59)
   bag.soak()
-  expect (bag.goods.salt, bag.weight(), bag.value()) == (2, 20, 36)
+  expect (bag.goods.salt, bag.weight(), bag.value()) == (2, 20, 43)
   bag.air()
-  expect (bag.goods.salt, bag.weight(), bag.value()) == (2, 17, 38)
+  expect (bag.goods.salt, bag.weight(), bag.value()) == (2, 17, 45)
   bag.air()
-  expect (bag.goods.salt, bag.weight(), bag.value()) == (2, 14, 40)
+  expect (bag.goods.salt, bag.weight(), bag.value()) == (2, 14, 47)
 }
 
-test "a third of the salt or pots is lost, rounded up" {
-  (before, after) = each((0, 0), (1, 0), (2, 1), (3, 2), (4, 2), (5, 3), (6, 4))
+test "a quarter of the salt or pots is lost, rounded up" {
+  (before, after) = each((0, 0), (1, 0), (2, 1), (3, 2), (4, 3), (5, 3), (6, 4))
   var salt = Bag(Goods { salt: before }), pots = Bag(Goods { pots: before })
   salt.soak()
   pots.jolt()

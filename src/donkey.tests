@@ -13,8 +13,8 @@ test "each road changes each kind of cargo in its own way" {
   expect weights(donkey) == [16, 18, 18, 18]
   donkey.cross(:ford)
   donkey.cross(:climb)
-  expect weights(donkey) == [8, 6, 12, 12]
-  expect donkey.load() == 38
+  expect weights(donkey) == [12, 6, 12, 12]
+  expect donkey.load() == 42
 }
 
 test "the donkey carries exactly its limit, and balks at a pound more" {

@@ -79,7 +79,7 @@ test "the market pays for what survived, less tolls" {
   _ = game.vote_all([:ford, :ford, :ford, :ford])
   news = game.vote_all([:bridge, :bridge, :bridge, :ford])
   some(:sold(sales, winners)) = news.heard_by(0).last() else panic("nothing was sold")
-  expect sales.map(sale => sale.total) == [37, 27, 27, 48]
+  expect sales.map(sale => sale.total) == [45, 39, 33, 48]
   expect winners == [3]
   expect game.phase is :over
 }
@@ -170,6 +170,6 @@ test "nobody waits for a trader who has left, who can't win" {
 
   news = game.play_all(List.filled(3, Move.vote(:ford)))
   some(:sold(sales, winners)) = news.heard_by(0).last() else panic("nothing was sold")
-  expect sales.map(sale => sale.total) == [40, 30, 18, 48]
+  expect sales.map(sale => sale.total) == [48, 42, 24, 48]
   expect winners == [0]
 }

@@ -1,7 +1,7 @@
 // The forks between the inn and the market.
 import random { Rng }
 
-pub const fork_count = 5
+pub const fork_count = 4
 
 pub type Road = ford | bridge | climb
 
@@ -23,10 +23,10 @@ pub fn draw_route(edit rng: Rng) -> List<Fork> {
   var route = List<Fork>()
   for tiredness in 0..fork_count {
     route.push(Fork {
-      ford: rng.between(15, 20) - tiredness,
-      bridge: rng.between(15, 20) - tiredness,
-      climb: rng.between(13, 18) - tiredness,
-      toll: u8(rng.between(2, 5)),
+      ford: rng.between(14, 19) - tiredness,
+      bridge: rng.between(14, 19) - tiredness,
+      climb: rng.between(12, 17) - tiredness,
+      toll: u8(rng.between(1, 3)),
     })
   }
 
@@ -36,6 +36,6 @@ pub fn draw_route(edit rng: Rng) -> List<Fork> {
 test "every road lets each bag keep something" (seed: u64) {
   var rng = random.new(seed)
   route = draw_route(edit rng)
-  expect route.size == 5
+  expect route.size == 4
   expect route.all(fork => Road.all.all(road => fork.share(road) >= 9))
 }
