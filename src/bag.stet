@@ -53,8 +53,6 @@ fn Goods.total(self, amount: fn(Good) -> Int) -> Int {
 
 pub fn Goods.size(self) -> Int { @total(_ => 1) }
 
-pub fn Goods.dry_weight(self) -> Int { @total(good => good.weight(:dry)) }
-
 pub type Bag { pub readonly goods: Goods, pub readonly wetness: Wetness }
   // Whatever happens to a bag, nothing that it has lost comes back.
   claim every method { gained_nothing(old self, self) }
@@ -80,7 +78,7 @@ pub spec fn true_weight(bag: Bag) -> Int {
   cargo + water
 }
 
-pub fn Bag.new(goods: Goods) -> Bag { Bag { goods, wetness: :dry } }
+pub fn Bag.new(goods: Goods, wetness: Wetness = :dry) -> Bag { Bag { goods, wetness } }
 
 pub fn Bag.weight(self) -> Int {
   claim result == true_weight(self)

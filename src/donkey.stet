@@ -33,12 +33,10 @@ pub fn Donkey.load(self) -> Int {
   @bags.sum(bag => bag.weight())
 }
 
-pub fn Donkey.limit(self, fork: Fork, road: Road) -> Int { fork.share(road) * @bags.size }
-
 pub fn Donkey.balks(self, fork: Fork, road: Road) -> Bool {
   claim result == is_overloaded(self, fork, road)
 
-  @load() > @limit(fork, road)
+  @load() > fork.limit(road, @bags.size)
 }
 
 pub fn Donkey.cross(edit self, road: Road) {

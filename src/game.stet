@@ -1,6 +1,6 @@
 // One journey from the inn to the market. It's played in turns, in which everyone moves at once.
 // Nothing here knows about names, words or time: a change only reports what happened, as News.
-import ./bag { Goods, bag_size }
+import ./bag { Bag, Goods, bag_size }
 import ./ballot
 import ./donkey { Donkey, Seat }
 import ./news { Move, News, Opening, Sale, Suspect }
@@ -152,11 +152,14 @@ fn Game.try_road(edit self, road: Road, edit news: News) {
   if not @donkey.balks(@fork(), road) { return @cross(road, edit news) }
 
   @phase = :balking(road)
-  news.announce(:balked(road, @donkey.load(), @donkey.limit(@fork(), road)))
+  news.announce(:balked(road, @donkey.load(), @fork().limit(road, @traders.size)))
   news.announce(:asked_for_bag(@suspects(), @fork().share(road)))
 }
 
-fn Game.suspect(self, seat: Seat) -> Suspect { Suspect { seat, declared: @traders[seat].declared } }
+fn Game.suspect(self, seat: Seat) -> Suspect {
+  wetness = @donkey.bags[seat].wetness
+  Suspect { seat, declared: @traders[seat].declared.map(goods => Bag(goods, wetness)) }
+}
 
 fn Game.suspects(self) -> List<Suspect> {
   @seats_where(trader => not trader.is_opened).map(seat => @suspect(seat))

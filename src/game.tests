@@ -1,4 +1,3 @@
-import ./bag { Bag }
 import ./news { Event }
 
 const easy = Fork { ford: 30, bridge: 30, climb: 30, toll: 3 }

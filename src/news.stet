@@ -5,8 +5,9 @@ import ./road { Fork, Road }
 
 pub type Move = pack(Goods) | declare(Goods) | vote(Road) | open(Seat)
 
-// A bag that a vote may open, and what its owner declared at this fork.
-pub data Suspect { seat: Seat, declared: Goods? }
+// A bag that a vote may open, and what its owner declared at this fork. The declared goods
+// are as wet as the real ones, so that they show what the bag would weigh if that were true.
+pub data Suspect { seat: Seat, declared: Bag? }
 
 // `coins` passed between the owner and each accuser: to the owner if honest, or else from them.
 pub data Opening {

@@ -18,6 +18,8 @@ pub fn Fork.share(self, road: Road) -> Share {
   }
 }
 
+pub fn Fork.limit(self, road: Road, bag_count: Size) -> Int { @share(road) * bag_count }
+
 // The donkey tires as it goes, so the limits tend to fall along the route.
 pub fn draw_route(edit rng: Rng) -> List<Fork> {
   var route = List<Fork>()

@@ -1,0 +1,60 @@
+const names: List<Text> = ["ann", "bob", "cy", "di"]
+const salty = Bag(Goods { salt: 5, pots: 1 })
+const woolly = Bag(Goods { sponges: 2, wool: 4 })
+
+test "a signpost gives each limit for the whole caravan" {
+  fork = Fork { ford: 17, bridge: 15, climb: 12, toll: 1 }
+  expect tell(:fork_reached(2, fork, 1), names).lines() == [
+    "",
+    "=== Fork 2 of 4: bob drives, and breaks ties ===",
+    "  ford    limit 68 lb  soaks the bags, and dissolves salt",
+    "  bridge  limit 60 lb  dries them a little, and costs its voters 1 coin each",
+    "  climb   limit 48 lb  dries them fully, and breaks pots",
+  ]
+}
+
+test "votes are shown by what they were for" {
+  expect tell(:road_chosen(:climb, [:climb, :ford, none, :climb]), names)
+    == "Votes: climb (ann, di), ford (bob). It's the climb."
+  expect tell(:bag_chosen([2, none, none, none]), names) == "Votes: cy's bag (ann)."
+  expect tell(:bag_chosen([none, none, none, none]), names) == "Nobody voted."
+}
+
+test "an opened bag shows who pays whom" {
+  lie = Opening {
+    suspect: Suspect { seat: 0, declared: woolly },
+    bag: salty,
+    was_honest: false,
+    accusers: [1, 3],
+    coins: 2,
+    thrown: Goods { salt: 2 },
+  }
+
+  expect tell(:opened(lie), names).lines() == [
+    "ann's bag is opened: 5 salt, 1 pot (dry, 23 lb).",
+    "ann LIED (declaring 2 sponges, 4 wool), and pays 2 coins to each accuser: bob, di.",
+    "Into the ditch: 2 salt.",
+  ]
+
+  truth = Opening { ..lie, bag: woolly, was_honest: true, thrown: Goods {} }
+  expect tell(:opened(truth), names).lines() == [
+    "ann's bag is opened: 2 sponges, 4 wool (dry, 10 lb).",
+    "ann told the truth, and takes 2 coins from each of bob, di.",
+    "The bag is within its share, so nothing is thrown out.",
+  ]
+}
+
+test "the market lists the richest first" {
+  sales = [
+    Sale { seat: 0, bag: woolly, purse: 4, total: 50 },
+    Sale { seat: 1, bag: salty, purse: -7, total: 61 },
+  ]
+  expect tell(:sold(sales, [1]), names).lines() == [
+    "",
+    "=== The market ===",
+    "  trader  sold  purse  total  bag",
+    "  bob     68    -7     61     5 salt, 1 pot (dry, 23 lb)",
+    "  ann     46    4      50     2 sponges, 4 wool (dry, 10 lb)",
+    "The winner: bob.",
+  ]
+}
