@@ -1,4 +1,5 @@
 // One trader's bag: what it weighs, what the road does to it, and what it fetches.
+import random { Rng }
 
 pub const bag_size = 6
 
@@ -41,6 +42,17 @@ pub fn Goods.set(edit self, good: Good, count: Count) {
     :wool => @wool = count
     :pots => @pots = count
   }
+}
+
+// Returns a full bag's worth of goods, chosen at random.
+pub fn draw_goods(edit rng: Rng) -> Goods {
+  var goods = Goods {}
+  for _ in 0..bag_size {
+    good = Good.all[rng.below(Good.all.size)]
+    goods.set(good, goods.count(good) + 1)
+  }
+
+  goods
 }
 
 // Adds up an amount for each item.

@@ -1,9 +1,14 @@
 // Reads what a player types.
+import ./bag { Count, Good, Goods, bag_size }
+import ./road { Road }
 
 const max_name_size = 16
 const default_caravan = "well"
 
-pub type Command = join(name: Text, caravan: Text) | say(Text) | quit
+pub type Command = join(name: Text, caravan: Text) | say(Text) | quit | start | play(Order)
+
+// A move in the player's own terms, which only the game in progress can turn into a Move.
+pub type Order = pack(Goods) | declare(Goods) | declare_truth | vote(Road) | open(name: Text)
 
 // A line that isn't a command, and what to tell whoever typed it.
 pub data Mistake { advice: Text }
@@ -18,6 +23,14 @@ pub fn parse(line: [u8]) -> Command? {
     "join" => parse_join(rest)
     "say" => :say(parse_speech(rest))
     "quit" => :quit
+    "start" => :start
+    "pack" => :play(:pack(parse_goods(rest)))
+    "declare" => :play(parse_declaration(rest))
+    "vote" => :play(:vote(parse_road(rest)))
+    "open" => {
+      [name] = rest else fail Mistake { advice: "Type: open NAME" }
+      :play(:open(parse_name(name)))
+    }
     else => fail Mistake { advice: "That isn't a command." }
   }
 }
@@ -48,4 +61,36 @@ fn parse_speech(words: [Str]) -> Text {
   }
 
   speech
+}
+
+fn parse_road(words: [Str]) -> Road {
+  Road.from_name(words.join(" ").lower_ascii())
+    else fail Mistake { advice: "Type: vote ford, vote bridge or vote climb" }
+}
+
+fn parse_declaration(words: [Str]) -> Order {
+  match words.join(" ").lower_ascii() {
+    "truth" => :declare_truth
+    "empty" => :declare(Goods {})
+    else => :declare(parse_goods(words))
+  }
+}
+
+// Reads a list such as "2 salt, 1 sponge 3 pots".
+fn parse_goods(words: [Str]) -> Goods {
+  usage = Mistake { advice: "List counts of salt, sponges, wool and pots, as in: 2 salt 4 wool" }
+  if words.is_empty() { fail usage }
+
+  var goods = Goods {}
+  for pair in words.chunks(2) {
+    [digits, word] = pair else fail usage
+    noun = word.trim_suffix(",").lower_ascii()
+    good = Good.all.first_where(good => noun == good.name or noun == good.one) else fail usage
+    added = digits.parse_digits(10) else fail usage
+    count = Count.of(i128(added) + goods.count(good))
+      else fail Mistake { advice: "A bag holds only {bag_size} items." }
+    goods.set(good, count)
+  }
+
+  goods
 }

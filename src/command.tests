@@ -2,6 +2,26 @@ expect parse("  ") is none
 expect parse("JOIN Ann") == :join("ann", "well")
 expect parse("join ann Oasis2") == :join("ann", "oasis2")
 expect parse("say  Only   wool,\thonest") == :say("Only wool, honest")
+expect parse("vote Ford") == :play(:vote(:ford))
+expect parse("open Bob") == :play(:open("bob"))
+expect parse("declare truth") == :play(:declare_truth)
+expect parse("declare empty") == :play(:declare(Goods {}))
+expect parse("pack 1 pot, 2 Sponges 3 pots") == :play(:pack(Goods { sponges: 2, pots: 4 }))
+
+test "any goods can be declared" (goods: Goods) {
+  line = "declare {goods.salt} salt {goods.sponges} sponge {goods.wool} wool {goods.pots} pots"
+  expect parse(line) == :play(:declare(goods))
+}
+
+test "a malformed move is a mistake" {
+  line = each("vote", "vote ford climb", "open", "open a b", "pack", "pack 6", "pack salt 6")
+  expect parse(line) fails Mistake { .. }
+}
+
+test "a count that no bag could hold is a mistake" {
+  count = each("7", "-1", "4 salt 3", "1 salt 9223372036854775807", "1 salt 18446744073709551615")
+  expect parse("declare {count} salt") fails Mistake { .. }
+}
 
 test "a malformed line is a mistake" {
   line = each("dance", "join", "join a b c", "join ann:", "join {"a".repeat(17)}", "say")

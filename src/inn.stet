@@ -1,14 +1,23 @@
 // The state that all connections share: who is in which caravan, and what each has yet to hear.
 // A change runs on a draft, so one that fails or panics leaves everything as it was.
+import random
 import shared_state { SharedState, Table, Tx, Visitor }
+import ./bag
+import ./command { Order }
+import ./donkey { Seat }
+import ./game { Game, max_traders, min_traders }
 import ./mail { GuestId, Mail }
-
-const max_traders = 7
+import ./news { Move, News }
+import ./road
+import ./story
 
 pub shared port Shared = SharedState<Inn>
 
 data Member { guest: GuestId, name: Text }
-data Caravan { members: List<Member> = [] }
+
+// Each seat keeps its name, even if its trader leaves.
+data Journey { game: Game, names: List<Text> }
+data Caravan { members: List<Member> = [], journey: Journey? = none }
 data Place { caravan: Text, name: Text }
 
 pub type Inn {
@@ -30,6 +39,11 @@ pub table Refusal | advice: Str {
   already_joined  | "You're already in a caravan."
   name_taken      | "Someone in that caravan has that name."
   caravan_full    | "That caravan is full. To form another, type: join NAME CARAVAN"
+  on_the_road     | "That caravan is on the road. To form another, type: join NAME CARAVAN"
+  already_started | "The journey has already begun."
+  too_few         | "A journey needs at least 4 traders."
+  not_started     | "The journey hasn't begun. Once there are 4 to 7 of you, type: start"
+  no_such_trader  | "No trader on this journey has that name."
 }
 
 fn Inn.place_of(self, guest: GuestId) -> Place { @places.get(guest) else fail Refusal.not_joined }
@@ -41,18 +55,83 @@ fn Inn.tell_caravan(edit self, edit tx: Tx, caravan: Str, text: Str) {
 pub fn Inn.join(edit self, edit tx: Tx, guest: GuestId, caravan_name: Str, name: Str) {
   if @places.has(guest) { fail Refusal.already_joined }
   edit caravan = @caravans.get_or_insert(caravan_name, Caravan {})
+  if caravan.journey is not none { fail Refusal.on_the_road }
   if caravan.members.size >= max_traders { fail Refusal.caravan_full }
   if caravan.members.any(member => member.name == name) { fail Refusal.name_taken }
 
   caravan.members.push(Member { guest, name })
   names = caravan.members.map(member => member.name).join(", ")
+  is_enough = caravan.members.size >= min_traders
   @places.put(guest, Place { caravan: caravan_name, name })
   @tell_caravan(edit tx, caravan_name, "{name} joins the caravan '{caravan_name}'. Here: {names}.")
+  if is_enough {
+    @tell_caravan(edit tx, caravan_name, "> Once everyone is here, type: start")
+  }
 }
 
 pub fn Inn.say(edit self, edit tx: Tx, guest: GuestId, speech: Str) {
   place = @place_of(guest)
   @tell_caravan(edit tx, place.caravan, "{place.name} says: {speech}")
+}
+
+// The seed decides the seats, the route, and the bags of those who don't pack.
+pub fn Inn.start(edit self, edit tx: Tx, guest: GuestId, seed: u64) {
+  place = @place_of(guest)
+  edit caravan = @caravans.at_to_edit(place.caravan)
+  if caravan.journey is not none { fail Refusal.already_started }
+  if caravan.members.size < min_traders { fail Refusal.too_few }
+
+  var rng = random.new(seed), news = News()
+  var names = caravan.members.map(member => member.name)
+  rng.shuffle(edit names)
+  spare_bags = List.filled_by(names.size, _ => bag.draw_goods(edit rng))
+  heading = "\n=== {place.name} calls for the donkey. Round the table: {names.join(", ")} ==="
+  caravan.journey = Journey { game: Game(spare_bags, road.draw_route(edit rng), edit news), names }
+  @tell_caravan(edit tx, place.caravan, heading)
+  @spread(edit tx, place.caravan, news)
+}
+
+fn Journey.seat_of(self, name: Str) -> Seat {
+  @names.find_where(other => other == name) else fail Refusal.no_such_trader
+}
+
+fn Journey.member_seat(self, name: Str) -> Seat {
+  @seat_of(name) catch _ { panic("nobody joins a caravan during its journey") }
+}
+
+fn Journey.move_for(self, seat: Seat, order: Order) -> Move {
+  match order {
+    :pack(goods) => :pack(goods)
+    :declare(goods) => :declare(goods)
+    :declare_truth => :declare(@game.donkey.bags[seat].goods)
+    :vote(road) => :vote(road)
+    :open(name) => :open(@seat_of(name))
+  }
+}
+
+pub fn Inn.play(edit self, edit tx: Tx, guest: GuestId, order: Order) {
+  place = @place_of(guest)
+  edit journey = @caravans.at_to_edit(place.caravan).journey else fail Refusal.not_started
+  seat = journey.member_seat(place.name)
+  var news = News()
+  journey.game.play(seat, journey.move_for(seat, order), edit news)
+  @spread(edit tx, place.caravan, news)
+}
+
+// Tells each member their part of the news. Every change to a game ends with this.
+fn Inn.spread(edit self, edit tx: Tx, caravan_name: Str, news: News) {
+  edit caravan = @caravans.at_to_edit(caravan_name)
+  journey = caravan.journey else panic("news only comes from a journey")
+  for member in caravan.members {
+    for event in news.heard_by(journey.member_seat(member.name)) {
+      @mail.tell(edit tx, member.guest, story.tell(event, journey.names))
+    }
+  }
+
+  if journey.game.phase is :over {
+    caravan.journey = none
+    @tell_caravan(edit tx, caravan_name, "> For another journey, type: start")
+  }
 }
 
 // Forgets a guest whose connection has ended.
@@ -65,4 +144,9 @@ pub fn Inn.leave(edit self, edit tx: Tx, guest: GuestId) {
   caravan.members.retain(member => member.guest != guest)
   if caravan.members.is_empty() { return @caravans.remove(place.caravan) }
   @tell_caravan(edit tx, place.caravan, "{place.name} has left.")
+
+  edit journey = @caravans.at_to_edit(place.caravan).journey else return
+  var news = News()
+  journey.game.leave(journey.member_seat(place.name), edit news)
+  @spread(edit tx, place.caravan, news)
 }

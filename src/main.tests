@@ -78,3 +78,107 @@ test "a shutdown says goodbye, and doesn't wait for an idle player" with scenari
     expect since.exit_codes() == [0]
   })
 }
+
+const four: [Str] = ["ann", "bob", "cy", "di"]
+
+// Each of `names` sends the line. Returns all that the first of them hears.
+fn all_send(names: [Str], line: Str) -> Text {
+  var heard = send(names[0], line)
+  for name in names[1..] { _ = send(name, line) }
+  heard += receive(names[0])
+  for name in names[1..] { _ = receive(name) }
+  heard
+}
+
+fn start_journey() {
+  gather(four)
+  _ = send("ann", "start")
+  for name in four { _ = receive(name) }
+}
+
+test "a journey needs four, and takes nobody on once it has begun" with scenarios {
+  with_server(() => {
+    gather(four[..3])
+    expect send("ann", "start") == "! A journey needs at least 4 traders.\n"
+    expect send("ann", "vote ford").starts_with("! The journey hasn't begun.")
+    expect send("di", "join di").ends_with("> Once everyone is here, type: start\n")
+    expect send("di", "start").contains("> Pack 6 items in secret")
+    expect send("di", "start") == "! The journey has already begun.\n"
+    expect send("eve", "join eve").contains("! That caravan is on the road.")
+    expect send("eve", "join eve oasis").starts_with("eve joins")
+  })
+}
+
+test "packing and votes are secret, and a true declaration looks like any other" with scenarios {
+  with_server(() => {
+    start_journey()
+    expect send("bob", "pack 6 pots") == "You pack 6 pots.\n"
+    expect receive("ann") == "bob has decided.\n"
+
+    heard = all_send(["ann", "cy", "di"], "pack 1 salt 5 sponges")
+    expect heard.contains("\nThe scale says 45 lb.\n")
+    expect heard.contains("\nYour bag: 1 salt, 5 sponges (dry, 9 lb), worth 47 coins.\n")
+    expect not heard.contains("6 pots")
+
+    _ = send("bob", "declare truth")
+    _ = send("cy", "declare 6 pots")
+    expect receive("ann") == "bob declares 6 pots.\ncy declares 6 pots.\n"
+    _ = all_send(["ann", "di"], "declare empty")
+    _ = send("bob", "vote climb")
+    expect receive("ann") == "bob has decided.\n"
+  })
+}
+
+test "soaked sponges make the donkey balk, and a vote opens a liar's bag" with scenarios {
+  with_server(() => {
+    start_journey()
+    _ = all_send(four, "pack 6 sponges")
+    _ = all_send(four, "declare truth")
+    expect all_send(four, "vote ford").contains("\nThe scale says 120 lb.\n")
+    _ = all_send(four, "declare 1 wool")
+    heard = all_send(four, "vote bridge")
+    expect heard.contains("THE DONKEY BALKS! It carries 120 lb")
+    expect heard.contains("  bob  declared 1 wool (soaked, 4 lb)\n")
+
+    expect send("ann", "open eve") == "! No trader on this journey has that name.\n"
+    opening = all_send(four, "open bob")
+    expect opening.contains("bob's bag is opened: 6 sponges (soaked, 30 lb).\nbob LIED")
+    expect opening.contains("THE DONKEY BALKS!")
+    expect send("ann", "open bob") == "! That bag has already been opened at this fork.\n"
+  })
+}
+
+test "three go on to market without the fourth, and can then start again" with scenarios {
+  with_server(() => {
+    start_journey()
+    _ = all_send(four, "pack 6 sponges")
+    close("di")
+    var heard = ""
+    for _ in 0..4 {
+      _ = all_send(four[..3], "declare truth")
+      heard = all_send(four[..3], "vote climb")
+    }
+
+    expect heard.count("42    0      42     6 sponges (dry, 6 lb)\n") == 4
+    expect heard.ends_with("> For another journey, type: start\n")
+    gather(["eve"])
+    expect send("eve", "start").contains("> Pack 6 items")
+  })
+}
+
+test "votes and a departure at the same moment cross the fork once" with scenarios {
+  with_server(() => {
+    start_journey()
+    _ = all_send(four, "pack 6 sponges")
+    _ = all_send(four, "declare truth")
+    replies = simulate(only: [], () => {
+      tasks.map(four, name => send(name, if name == "di" { "quit" } else { "vote ford" }))
+    })
+
+    for seat, name in four[..3] {
+      heard = replies[seat] + receive(name)
+      expect heard.count("The scale says 120 lb.") == 1
+      expect heard.count("=== Fork") == 1
+    }
+  })
+}

@@ -4,6 +4,7 @@ import shared_state { Tx }
 import tasks
 import server/listener
 import ./command { Command, Mistake }
+import ./game
 import ./inn { Inn, Shared }
 import ./mail { GuestId }
 
@@ -64,6 +65,7 @@ fn obey(guest: GuestId, line: [u8]) {
     advice = match failure {
       Mistake(mistake) => mistake.advice
       inn.Refusal(refusal) => refusal.advice
+      game.Refusal(refusal) => refusal.advice
     }
 
     tell(guest, "! {advice}")
@@ -74,6 +76,8 @@ fn run(edit inn: Inn, edit tx: Tx, guest: GuestId, command: Command) {
   match command {
     :join(name, caravan) => inn.join(edit tx, guest, caravan, name)
     :say(speech) => inn.say(edit tx, guest, speech)
+    :start => inn.start(edit tx, guest, Random.bytes(8).load_le64(0))
+    :play(order) => inn.play(edit tx, guest, order)
     :quit => inn.mail.dismiss(edit tx, guest, "Goodbye.")
   }
 }
