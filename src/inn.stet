@@ -15,12 +15,19 @@ pub shared port Shared = SharedState<Inn>
 
 data Member { guest: GuestId, name: Text }
 
-// Each seat keeps its name, even if its trader leaves.
-data Journey { game: Game, names: List<Text> }
+data Timer { turn: Int, deadline: MonotonicTime }
+
+data Journey {
+  game: Game,
+  names: List<Text>,     // Each seat keeps its name, even if its trader leaves.
+  timer: Timer? = none,  // This is set as each turn's news is spread.
+}
+
 data Caravan { members: List<Member> = [], journey: Journey? = none }
 data Place { caravan: Text, name: Text }
 
 pub type Inn {
+  turn_time: Duration,
   pub mail: Mail = Mail(),
   caravans: Table<Text, Caravan> = Table(),  // None of these is empty.
   places: Table<GuestId, Place> = Table(),   // the guests who have joined a caravan
@@ -32,7 +39,9 @@ fn Inn.visit_tables(edit self, edit visitor: Visitor) {
   @places.visit(edit visitor)
 }
 
-pub fn new() -> SharedState<Inn> { shared_state.new(Inn {}, Inn.visit_tables) }
+pub fn new(turn_time: Duration) -> SharedState<Inn> {
+  shared_state.new(Inn { turn_time }, Inn.visit_tables)
+}
 
 pub table Refusal | advice: Str {
   not_joined      | "Join a caravan first. Type: join NAME"
@@ -118,10 +127,30 @@ pub fn Inn.play(edit self, edit tx: Tx, guest: GuestId, order: Order) {
   @spread(edit tx, place.caravan, news)
 }
 
-// Tells each member their part of the news. Every change to a game ends with this.
+fn Journey.is_overdue(self) -> Bool {
+  @timer is some(timer) and Clock.monotonic() >= timer.deadline
+}
+
+pub fn Inn.overdue_caravans(self) -> List<Text> {
+  @caravans.keys_where((_, caravan) => caravan.journey is some(journey) and journey.is_overdue())
+}
+
+// Does nothing if the caravan has moved on since it was found to be overdue.
+pub fn Inn.time_out(edit self, edit tx: Tx, caravan_name: Str) {
+  edit caravan = @caravans.get_to_edit(caravan_name) else return
+  edit journey = caravan.journey else return
+  if not journey.is_overdue() { return }
+
+  var news = News()
+  journey.game.time_out(edit news)
+  @spread(edit tx, caravan_name, news)
+}
+
+// Tells each member their part of the news, and starts the timer if a turn has begun. Every change
+// to a game ends with this.
 fn Inn.spread(edit self, edit tx: Tx, caravan_name: Str, news: News) {
   edit caravan = @caravans.at_to_edit(caravan_name)
-  journey = caravan.journey else panic("news only comes from a journey")
+  edit journey = caravan.journey else panic("news only comes from a journey")
   for member in caravan.members {
     for event in news.heard_by(journey.member_seat(member.name)) {
       @mail.tell(edit tx, member.guest, story.tell(event, journey.names))
@@ -131,6 +160,9 @@ fn Inn.spread(edit self, edit tx: Tx, caravan_name: Str, news: News) {
   if journey.game.phase is :over {
     caravan.journey = none
     @tell_caravan(edit tx, caravan_name, "> For another journey, type: start")
+  } else if journey.timer?.turn != journey.game.turn {
+    journey.timer = Timer { turn: journey.game.turn, deadline: Clock.monotonic() + @turn_time }
+    @tell_caravan(edit tx, caravan_name, "  You have {@turn_time.seconds().with_noun("second")}.")
   }
 }
 

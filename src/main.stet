@@ -6,15 +6,20 @@ import tasks
 import server/listener
 import ./inn { Shared }
 import ./talk
+import ./timer
+
+// A turn has to be well under the hour after which a silent connection is closed.
+type TurnSeconds = Int where 1 <= it <= 1200
 
 data Options is cli.Cli {
-  listen: net.Address,  // where players connect
+  listen: net.Address,              // where players connect
+  turn_seconds: TurnSeconds = 120,  // how long players have for each move
 }
 
 // The exit code is 2 for a bad option, and 1 for any other failure.
 fn main() {
-  Options { listen: address } = cli.read<Options>("salt-and-sponges")
-  with Shared = inn.new() {
+  Options { listen: address, turn_seconds } = cli.read<Options>("salt-and-sponges")
+  with Shared = inn.new(Duration.from_seconds(turn_seconds)) {
     has_listened = listener.serve(
       address.host,
       address.port,
@@ -22,6 +27,7 @@ fn main() {
       port => Console.line("listening on {address.line_with_port(port)}"),
       connection => talk.handle_connection(edit connection),
       talk.send_goodbye,
+      background: timer.run,
     )
     if not has_listened { tasks.quit(1) }
   }

@@ -1,7 +1,7 @@
 // These tests run the real main on a simulated network and clock, so a wait takes no time and a
 // race can be repeated.
 import tasks
-import server/scenarios { checkpoint, close, send_sigterm, write_bytes }
+import server/scenarios { checkpoint, close, send_sigterm, wait, write_bytes }
 
 fn with_server(scenario: fn()) {
   scenarios.run(main, settings: ["--listen", "127.0.0.1:8090"], scenario)
@@ -180,5 +180,39 @@ test "votes and a departure at the same moment cross the fork once" with scenari
       expect heard.count("The scale says 120 lb.") == 1
       expect heard.count("=== Fork") == 1
     }
+  })
+}
+
+test "each turn gets its full time, which changing a move doesn't extend" with scenarios {
+  with_server(() => {
+    start_journey()
+    wait(100s)
+    expect all_send(four, "pack 6 wool").ends_with("  You have 120 seconds.\n")
+    wait(110s)
+    expect send("ann", "declare truth") == "ann declares 6 wool.\n"
+    expect send("ann", "declare empty") == "ann declares an empty bag.\n"
+    _ = all_send(["bob", "cy"], "declare truth")
+    expect not receive("ann").contains("Time is up")
+    wait(10s)
+    expect receive("ann").starts_with("Time is up for di.\n> Vote for a road")
+  })
+}
+
+test "a journey reaches the market even if nobody ever moves" with scenarios {
+  with_server(() => {
+    start_journey()
+    wait(55m)  // This is enough for the 25 turns that four bags can take.
+    expect receive("ann").count("=== The market ===") == 1
+  })
+}
+
+test "a caravan that everyone leaves is forgotten, timer and all" with scenarios {
+  with_server(() => {
+    start_journey()
+    for name in four { close(name) }
+    wait(1s)
+    expect send("eve", "join ann").ends_with("Here: ann.\n")
+    wait(3m)
+    expect receive("eve") == ""
   })
 }
