@@ -5,7 +5,15 @@ import ./road { Road }
 const max_name_size = 16
 const default_caravan = "well"
 
-pub type Command = join(name: Text, caravan: Text) | say(Text) | quit | start | play(Order)
+pub type Command =
+  | join(name: Text, caravan: Text)
+  | say(Text)
+  | quit
+  | help
+  | rules
+  | look
+  | start
+  | play(Order)
 
 // A move in the player's own terms, which only the game in progress can turn into a Move.
 pub type Order = pack(Goods) | declare(Goods) | declare_truth | vote(Road) | open(name: Text)
@@ -23,6 +31,9 @@ pub fn parse(line: [u8]) -> Command? {
     "join" => parse_join(rest)
     "say" => :say(parse_speech(rest))
     "quit" => :quit
+    "help" | "?" => :help
+    "rules" => :rules
+    "look" => :look
     "start" => :start
     "pack" => :play(:pack(parse_goods(rest)))
     "declare" => :play(parse_declaration(rest))
@@ -31,7 +42,7 @@ pub fn parse(line: [u8]) -> Command? {
       [name] = rest else fail Mistake { advice: "Type: open NAME" }
       :play(:open(parse_name(name)))
     }
-    else => fail Mistake { advice: "That isn't a command." }
+    else => fail Mistake { advice: "That isn't a command. For a list, type: help" }
   }
 }
 

@@ -3,7 +3,7 @@
 import ./bag { Bag, Goods, bag_size }
 import ./ballot
 import ./donkey { Donkey, Seat }
-import ./news { Move, News, Opening, Sale, Suspect }
+import ./news { Event, Move, News, Opening, Sale, Standing, Suspect }
 import ./road { Fork, Road }
 
 pub const min_traders = 4
@@ -21,6 +21,12 @@ data Trader {
   declared: Goods? = none,
   backed: Road? = none,
   is_opened: Bool = false,
+}
+
+fn Trader.is_awaited(self) -> Bool { @move is none and not @has_left }
+
+fn Trader.standing(self) -> Standing {
+  Standing { purse: @purse, declared: @declared, is_awaited: @is_awaited(), has_left: @has_left }
 }
 
 pub type Game {
@@ -97,8 +103,28 @@ pub fn Game.time_out(edit self, edit news: News) {
   @end_turn(edit news)
 }
 
-fn Game.awaited(self) -> List<Seat> {
-  @seats_where(trader => trader.move is none and not trader.has_left)
+fn Game.awaited(self) -> List<Seat> { @seats_where(trader => trader.is_awaited()) }
+
+// Everything that this trader may know of the game as it stands.
+pub fn Game.view(self, seat: Seat) -> List<Event> {
+  var events = List<Event>()
+  if @phase is not :packing {
+    events.push(:fork_reached(@fork_index + 1, @fork(), @driver()))
+    events.push(:weighed(@donkey.load()))
+    events.push(:own_bag(@donkey.bags[seat]))
+  }
+
+  events.push(:standings(@traders.map(trader => trader.standing())))
+  if @traders[seat].move is some(move) { events.push(:noted(move)) }
+  match @phase {
+    :packing => events.push(:asked_to_pack)
+    :declaring => events.push(:asked_to_declare)
+    :choosing => events.push(:asked_for_road)
+    :balking(road) => events.append(@balk_report(road))
+    :over => {}
+  }
+
+  events
 }
 
 fn Game.end_turn(edit self, edit news: News) {
@@ -152,8 +178,14 @@ fn Game.try_road(edit self, road: Road, edit news: News) {
   if not @donkey.balks(@fork(), road) { return @cross(road, edit news) }
 
   @phase = :balking(road)
-  news.announce(:balked(road, @donkey.load(), @fork().limit(road, @traders.size)))
-  news.announce(:asked_for_bag(@suspects(), @fork().share(road)))
+  for event in @balk_report(road) { news.announce(event) }
+}
+
+fn Game.balk_report(self, road: Road) -> List<Event> {
+  [
+    :balked(road, @donkey.load(), @fork().limit(road, @traders.size)),
+    :asked_for_bag(@suspects(), @fork().share(road)),
+  ]
 }
 
 fn Game.suspect(self, seat: Seat) -> Suspect {

@@ -55,6 +55,16 @@ pub table Refusal | advice: Str {
   no_such_trader  | "No trader on this journey has that name."
 }
 
+fn Caravan.roll_call(self) -> Text {
+  here = "Here: {@members.map(member => member.name).join(", ")}."
+  missing = min_traders - @members.size
+  if missing > 0 {
+    "{here} Waiting for {missing} more."
+  } else {
+    "{here}\n> Once everyone is here, type: start"
+  }
+}
+
 fn Inn.place_of(self, guest: GuestId) -> Place { @places.get(guest) else fail Refusal.not_joined }
 
 fn Inn.tell_caravan(edit self, edit tx: Tx, caravan: Str, text: Str) {
@@ -69,13 +79,9 @@ pub fn Inn.join(edit self, edit tx: Tx, guest: GuestId, caravan_name: Str, name:
   if caravan.members.any(member => member.name == name) { fail Refusal.name_taken }
 
   caravan.members.push(Member { guest, name })
-  names = caravan.members.map(member => member.name).join(", ")
-  is_enough = caravan.members.size >= min_traders
+  roll_call = caravan.roll_call()
   @places.put(guest, Place { caravan: caravan_name, name })
-  @tell_caravan(edit tx, caravan_name, "{name} joins the caravan '{caravan_name}'. Here: {names}.")
-  if is_enough {
-    @tell_caravan(edit tx, caravan_name, "> Once everyone is here, type: start")
-  }
+  @tell_caravan(edit tx, caravan_name, "{name} joins the caravan '{caravan_name}'. {roll_call}")
 }
 
 pub fn Inn.say(edit self, edit tx: Tx, guest: GuestId, speech: Str) {
@@ -127,6 +133,19 @@ pub fn Inn.play(edit self, edit tx: Tx, guest: GuestId, order: Order) {
   @spread(edit tx, place.caravan, news)
 }
 
+pub fn Inn.look(edit self, edit tx: Tx, guest: GuestId) {
+  place = @place_of(guest)
+  caravan = @caravans.at(place.caravan)
+  journey = caravan.journey else return @mail.tell(edit tx, guest, caravan.roll_call())
+  for event in journey.game.view(journey.member_seat(place.name)) {
+    @mail.tell(edit tx, guest, story.tell(event, journey.names))
+  }
+
+  if journey.timer is some(timer) {
+    @mail.tell(edit tx, guest, story.time_left(max(timer.deadline - Clock.monotonic(), 0s)))
+  }
+}
+
 fn Journey.is_overdue(self) -> Bool {
   @timer is some(timer) and Clock.monotonic() >= timer.deadline
 }
@@ -162,7 +181,7 @@ fn Inn.spread(edit self, edit tx: Tx, caravan_name: Str, news: News) {
     @tell_caravan(edit tx, caravan_name, "> For another journey, type: start")
   } else if journey.timer?.turn != journey.game.turn {
     journey.timer = Timer { turn: journey.game.turn, deadline: Clock.monotonic() + @turn_time }
-    @tell_caravan(edit tx, caravan_name, "  You have {@turn_time.seconds().with_noun("second")}.")
+    @tell_caravan(edit tx, caravan_name, story.time_left(@turn_time))
   }
 }
 

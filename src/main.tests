@@ -26,11 +26,12 @@ test "a caravan hears its own members, and nobody else" with scenarios {
   with_server(() => {
     expect receive("ann").starts_with("Welcome to Salt and Sponges.")
     expect send("ann", "say hello") == "! Join a caravan first. Type: join NAME\n"
-    expect send("ann", "join Ann") == "ann joins the caravan 'well'. Here: ann.\n"
+    expect send("ann", "join Ann")
+      == "ann joins the caravan 'well'. Here: ann. Waiting for 3 more.\n"
     expect send("ann", "join bob") == "! You're already in a caravan.\n"
     gather(["bob"])
     gather(["cy"], "oasis")
-    expect receive("ann") == "bob joins the caravan 'well'. Here: ann, bob.\n"
+    expect receive("ann") == "bob joins the caravan 'well'. Here: ann, bob. Waiting for 2 more.\n"
 
     expect send("bob", "say hello") == "bob says: hello\n"
     expect receive("ann") == "bob says: hello\n"
@@ -48,7 +49,8 @@ test "a name is free again once its owner quits or is cut off" with scenarios {
     expect reply.is_closed()
     close("bob")
     expect receive("cy") == "ann has left.\nbob has left.\n"
-    expect send("other", "join ann") == "ann joins the caravan 'well'. Here: cy, ann.\n"
+    expect send("other", "join ann")
+      == "ann joins the caravan 'well'. Here: cy, ann. Waiting for 2 more.\n"
   })
 }
 
@@ -211,8 +213,39 @@ test "a caravan that everyone leaves is forgotten, timer and all" with scenarios
     start_journey()
     for name in four { close(name) }
     wait(1s)
-    expect send("eve", "join ann").ends_with("Here: ann.\n")
+    expect send("eve", "join ann").ends_with("Here: ann. Waiting for 3 more.\n")
     wait(3m)
     expect receive("eve") == ""
+  })
+}
+
+test "a newcomer can read the rules before joining" with scenarios {
+  with_server(() => {
+    expect send("ann", "help").contains("\nopen NAME ")
+    expect send("ann", "rules").contains("\n  sponge  1/3/5               7/7/7\n")
+    gather(["ann"])
+    expect send("ann", "look") == "Here: ann. Waiting for 3 more.\n"
+  })
+}
+
+test "look shows my own secrets, and only who else has decided" with scenarios {
+  with_server(() => {
+    start_journey()
+    _ = send("bob", "pack 6 pots")
+    packing = send("ann", "look")
+    expect packing.count("thinking") == 3
+    expect not packing.contains("6 pots") and not packing.contains("Your bag")
+
+    _ = all_send(["ann", "cy", "di"], "pack 6 wool")
+    _ = all_send(four, "declare 1 salt")
+    _ = send("bob", "vote climb")
+    _ = send("ann", "vote ford")
+    wait(30s)
+    seen = send("ann", "look")
+    expect seen.contains("The scale says 54 lb.\nYour bag: 6 wool (dry, 12 lb), worth 48 coins.\n")
+    expect seen.contains("  bob     0      decided   1 salt\n")
+    expect seen.contains("You vote for the ford.\n> Vote for a road")
+    expect seen.contains("  You have 8")
+    expect not seen.contains("6 pots") and not seen.contains("for the climb")
   })
 }

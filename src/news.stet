@@ -22,6 +22,9 @@ pub data Opening {
 // A trader's result. `purse` is what they had gained or lost on the road.
 pub data Sale { seat: Seat, bag: Bag, purse: Int, total: Int }
 
+// What everyone may know of a trader.
+pub data Standing { purse: Int, declared: Goods?, is_awaited: Bool, has_left: Bool }
+
 pub type Event =
   | asked_to_pack
   | asked_to_declare
@@ -31,6 +34,7 @@ pub type Event =
   | moved(Seat)  // someone else's
   | declared(Seat, Goods)
   | timed_out(late: List<Seat>)
+  | standings(List<Standing>)  // one for each seat
   | weighed(pounds: Int)
   | own_bag(Bag)
   | fork_reached(number: Int, fork: Fork, driver: Seat)

@@ -2,7 +2,7 @@
 import unicode
 import ./bag { Bag, Good, Goods, Wetness, bag_size }
 import ./donkey { Seat }
-import ./news { Event, Move, Opening, Sale, Suspect }
+import ./news { Event, Move, Opening, Sale, Standing, Suspect }
 import ./road { Fork, Road, fork_count }
 
 // `names` has one for each seat. The result may be several lines.
@@ -17,6 +17,7 @@ pub fn tell(event: Event, names: [Text]) -> Text {
     :moved(seat) => "{names[seat]} has decided."
     :declared(seat, goods) => "{names[seat]} declares {items(goods)}."
     :timed_out(late) => "Time is up for {name_list(late, names)}."
+    :standings(standings) => standing_list(standings, names)
     :weighed(pounds) => "The scale says {pounds} lb."
     :own_bag(bag) => "Your bag: {contents(bag)}, worth {coins(bag.value())}."
     :fork_reached(number, fork, driver) => signpost(number, fork, names[driver], names.size)
@@ -34,13 +35,15 @@ pub fn tell(event: Event, names: [Text]) -> Text {
   }
 }
 
-pub const pack_example = "pack 2 salt 1 sponge 2 wool 1 pot"
+const pack_example = "pack 2 salt 1 sponge 2 wool 1 pot"
 
 table crossing(road: Road) -> Str {
   :ford   => "The donkey wades in up to its ears. Every bag is soaked, and any salt runs thin."
   :bridge => "The donkey clops over the planks, and the breeze airs the bags."
   :climb  => "The donkey lurches uphill in the sun. Every bag is dry, and any pots take a knock."
 }
+
+pub fn time_left(time: Duration) -> Text { "  You have {time.seconds().with_noun("second")}." }
 
 fn coins(count: Int) -> Text { count.with_noun("coin") }
 
@@ -107,6 +110,16 @@ fn tally(votes: [Text?], names: [Text]) -> Text {
 
   if backers.is_empty() { return "Nobody voted." }
   "Votes: {backers.map((choice, seats) => "{choice} ({name_list(seats, names)})").join(", ")}."
+}
+
+fn standing_list(standings: [Standing], names: [Text]) -> Text {
+  var rows: List<List<Text>> = [["trader", "purse", "turn", "declared"]]
+  for seat, Standing { purse, declared, is_awaited, has_left } in standings {
+    state = if has_left { "gone" } else if is_awaited { "thinking" } else { "decided" }
+    rows.push([names[seat], "{purse}", state, declared.map(goods => items(goods)) else "-"])
+  }
+
+  columns(rows)
 }
 
 fn suspect_list(suspects: [Suspect], share: Int, names: [Text]) -> Text {

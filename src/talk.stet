@@ -5,11 +5,11 @@ import tasks
 import server/listener
 import ./command { Command, Mistake }
 import ./game
+import ./help
 import ./inn { Inn, Shared }
 import ./mail { GuestId }
 
 const max_line_size = 500
-const welcome = "Welcome to Salt and Sponges. Type: join NAME"
 
 pub const options: listener.Options = listener.Options {
   idle_timeout: 1h,  // Players only listen while they wait for their friends.
@@ -32,7 +32,7 @@ fn tell(guest: GuestId, text: Str) {
 
 pub fn handle_connection(edit connection: listener.Connection) {
   guest = Guest { id: shared_state.change(Shared, (inn, _) => inn.mail.add_guest()) }
-  tell(guest.id, welcome)
+  tell(guest.id, help.welcome)
   loop {
     outbox = shared_state.change(Shared, (inn, _) => inn.mail.take_outbox(guest.id))
     connection.send(outbox.text)
@@ -76,6 +76,9 @@ fn run(edit inn: Inn, edit tx: Tx, guest: GuestId, command: Command) {
   match command {
     :join(name, caravan) => inn.join(edit tx, guest, caravan, name)
     :say(speech) => inn.say(edit tx, guest, speech)
+    :help => inn.mail.tell(edit tx, guest, help.commands)
+    :rules => inn.mail.tell(edit tx, guest, help.rules())
+    :look => inn.look(edit tx, guest)
     :start => inn.start(edit tx, guest, Random.bytes(8).load_le64(0))
     :play(order) => inn.play(edit tx, guest, order)
     :quit => inn.mail.dismiss(edit tx, guest, "Goodbye.")
