@@ -249,3 +249,16 @@ test "look shows my own secrets, and only who else has decided" with scenarios {
     expect not seen.contains("6 pots") and not seen.contains("for the climb")
   })
 }
+
+test "a flood of talk is slowed down, and doesn't cut off a slow listener" with scenarios {
+  with_server(() => {
+    gather(["ann", "bob"])
+    since = checkpoint()
+    _ = exchange("ann", "say {"a".repeat(100)}\n".repeat(2000))
+    wait(10s)
+    heard = receive("bob")
+    allowed = 60 + 5 * (checkpoint().at - since.at) / 1000
+    expect allowed - 10 <= heard.count("ann says") <= allowed
+    expect send("bob", "say hush").contains("bob says: hush\n")
+  })
+}

@@ -1,5 +1,6 @@
 // Handles one connection: it sends the guest's outbox, reads a line, and carries it out.
 import net
+import rate_limit { Bucket, BucketLimit }
 import shared_state { Tx }
 import tasks
 import server/listener
@@ -10,6 +11,10 @@ import ./inn { Inn, Shared }
 import ./mail { GuestId }
 
 const max_line_size = 500
+
+// Lines that come faster than this are delayed. Otherwise one player could get the others
+// disconnected, by talking faster than they can receive.
+const pace = BucketLimit { n: 5, per: 1s, burst: 60 }
 
 pub const options: listener.Options = listener.Options {
   idle_timeout: 1h,  // Players only listen while they wait for their friends.
@@ -33,6 +38,7 @@ fn tell(guest: GuestId, text: Str) {
 pub fn handle_connection(edit connection: listener.Connection) {
   guest = Guest { id: shared_state.change(Shared, (inn, _) => inn.mail.add_guest()) }
   tell(guest.id, help.welcome)
+  var allowance = Bucket.full(pace, Clock.monotonic())
   loop {
     outbox = shared_state.change(Shared, (inn, _) => inn.mail.take_outbox(guest.id))
     connection.send(outbox.text)
@@ -40,6 +46,10 @@ pub fn handle_connection(edit connection: listener.Connection) {
 
     connection.mark_idle()  // A shutdown doesn't wait for a connection that is between lines.
     line = next_line(edit connection, guest.id) else continue
+    while allowance.try_take(pace, Clock.monotonic()) is :wait(delay) {
+      if tasks.sleep(delay) is not :woke { fail listener.EndReason.draining }
+    }
+
     obey(guest.id, line)
   }
 }
