@@ -2,7 +2,7 @@
 // Nothing here knows about names, words or time: a change only reports what happened, as News.
 import ./bag { Bag, Goods, bag_size }
 import ./ballot
-import ./donkey { Donkey, Seat }
+import ./donkey { Donkey, Seat, carries_nothing_new, is_overloaded, true_load }
 import ./news { Event, Move, News, Opening, Sale, Standing, Suspect }
 import ./road { Fork, Road }
 
@@ -37,6 +37,17 @@ pub type Game {
   pub readonly phase: Phase = :packing,
   pub readonly turn: Int = 0,  // how many have ended
 }
+  claim @fork_index < @route.size and @traders.size == @donkey.bags.size
+
+  // The donkey balks only when it's over the limit for the road ahead.
+  claim if @phase is :balking(road) { is_overloaded(@donkey, @route[@fork_index], road) }
+
+  // Once the bags are packed they stay packed, and nothing that they lose ever comes back.
+  claim every pub method {
+    if old @phase is not :packing {
+      @phase is not :packing and carries_nothing_new(old @donkey, @donkey)
+    }
+  }
 
 pub table Refusal | advice: Str {
   out_of_turn     | "You can't do that now. Type look to see what's wanted."
@@ -56,6 +67,12 @@ fn Game.fork(self) -> Fork { @route[@fork_index] }
 
 // The driver breaks ties, and the job passes round the table at each fork.
 fn Game.driver(self) -> Seat { @fork_index % @traders.size }
+
+fn Game.weighing(self) -> Event {
+  claim result is :weighed(pounds) and pounds == true_load(@donkey)
+
+  :weighed(@donkey.load())
+}
 
 fn Game.seats_where(self, test: fn(Trader) -> Bool) -> List<Seat> {
   var seats = List<Seat>()
@@ -110,7 +127,7 @@ pub fn Game.view(self, seat: Seat) -> List<Event> {
   var events = List<Event>()
   if @phase is not :packing {
     events.push(:fork_reached(@fork_index + 1, @fork(), @driver()))
-    events.push(:weighed(@donkey.load()))
+    events.push(@weighing())
     events.push(:own_bag(@donkey.bags[seat]))
   }
 
@@ -144,11 +161,13 @@ fn Game.end_turn(edit self, edit news: News) {
 }
 
 fn Game.set_out(edit self, edit news: News) {
+  proved require @phase is :packing
+
   @donkey = Donkey(List.filled_by(@traders.size, seat => {
     if @traders[seat].move is some(:pack(goods)) { goods } else { @donkey.bags[seat].goods }
   }))
 
-  news.announce(:weighed(@donkey.load()))
+  news.announce(@weighing())
   @reach_fork(edit news)
 }
 
@@ -164,6 +183,8 @@ fn Game.reach_fork(edit self, edit news: News) {
 }
 
 fn Game.choose_road(edit self, edit news: News) {
+  proved require @phase is :choosing
+
   for edit trader in @traders {
     trader.backed = if trader.move is some(:vote(road)) { road } else { none }
   }
@@ -175,6 +196,8 @@ fn Game.choose_road(edit self, edit news: News) {
 }
 
 fn Game.try_road(edit self, road: Road, edit news: News) {
+  proved require @phase is :choosing
+
   if not @donkey.balks(@fork(), road) { return @cross(road, edit news) }
 
   @phase = :balking(road)
@@ -182,6 +205,8 @@ fn Game.try_road(edit self, road: Road, edit news: News) {
 }
 
 fn Game.balk_report(self, road: Road) -> List<Event> {
+  proved require is_overloaded(@donkey, @route[@fork_index], road)
+
   [
     :balked(road, @donkey.load(), @fork().limit(road, @traders.size)),
     :asked_for_bag(@suspects(), @fork().share(road)),
@@ -207,14 +232,17 @@ fn Game.choose_bag(edit self, road: Road, edit news: News) {
   votes = @traders.map(trader => if trader.move is some(:open(seat)) { seat } else { none })
   seat = ballot.winner(votes, @driver()) else @first_unopened()
   news.announce(:bag_chosen(votes))
+  @phase = :choosing  // This balk is over, though the donkey may balk again.
   @open(seat, road, edit news)
-  news.announce(:weighed(@donkey.load()))
+  news.announce(@weighing())
   @try_road(road, edit news)
 }
 
 // Each bag is opened at most once at a fork, and is then within its share of the limit. So the
 // donkey walks on at the latest when all of them have been opened.
 fn Game.open(edit self, seat: Seat, road: Road, edit news: News) {
+  proved require @phase is :choosing
+
   bag = @donkey.bags[seat]
   was_honest = @traders[seat].declared == bag.goods
   accusers = @seats_where(trader => trader.move == :open(seat)).filter(other => other != seat)
@@ -231,6 +259,9 @@ fn Game.open(edit self, seat: Seat, road: Road, edit news: News) {
 }
 
 fn Game.cross(edit self, road: Road, edit news: News) {
+  proved require @phase is :choosing
+  proved require not is_overloaded(@donkey, @route[@fork_index], road)
+
   if road is :bridge {
     toll = @fork().toll
     payers = @seats_where(trader => trader.backed == :bridge)
@@ -240,7 +271,7 @@ fn Game.cross(edit self, road: Road, edit news: News) {
 
   @donkey.cross(road)
   news.announce(:crossed(road))
-  news.announce(:weighed(@donkey.load()))
+  news.announce(@weighing())
   if @fork_index + 1 == @route.size { return @sell(edit news) }
 
   @fork_index += 1
