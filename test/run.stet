@@ -1,8 +1,65 @@
-// Checks that the built server starts, greets a player on a real socket, and stops cleanly.
+// Plays many full caravans at once against the built server, over real sockets.
 import exec
 import net
 import settings
+import tasks
 import unix
+import server/listener
+
+const caravan_count = 50
+const caravan_size = 7
+const loads: [Str] = ["6 salt", "6 sponges", "6 wool", "6 pots", "2 salt 2 sponges 1 wool 1 pot"]
+const roads: [Str] = ["ford", "bridge", "climb"]
+
+// Returns the number just before " lb".
+fn pounds_in(line: Str) -> Int {
+  (before, _) = line.cut_text(" lb")
+  before.words().last()?.to_int() else panic("no weight in {line}")
+}
+
+// Plays one trader as far as the market, and returns how many times the donkey balked.
+fn play(port: net.Port, caravan: Int, seat: Int) -> Int {
+  socket = net.connect("127.0.0.1", port)
+  var server = listener.wrap_outgoing(socket.id(), 30s)
+  server.send("join trader{seat} caravan{caravan}\n")
+
+  var suspect = "", scale = 0, sold_weight = 0, is_at_market = false, balks = 0, forks = 0
+  loop {
+    line = server.read_line(1000).utf8_lossy()
+    if line.starts_with("! ") { panic("a move was refused: {line}") }
+    if line.starts_with("> For another journey") { break }
+
+    if line.starts_with("The scale says") { scale = pounds_in(line) }
+    if line.starts_with("THE DONKEY BALKS") { balks += 1 }
+    if line.starts_with("=== Fork") { forks += 1 }
+    if line.starts_with("=== The market") { is_at_market = true }
+    if is_at_market and line.ends_with(" lb)") { sold_weight += pounds_in(line) }
+    if line.contains("  declared ") { suspect = line.words().first() else panic("no name") }
+
+    reply = if line.starts_with("trader{seat} joins") and line.count(",") == caravan_size - 1 {
+      "start"
+    } else if line.starts_with("> Pack") {
+      "pack {loads[(caravan + seat) % loads.size]}"
+    } else if line.starts_with("> Declare") {
+      if seat % 2 == 0 { "declare truth" } else { "declare 6 wool" }
+    } else if line.starts_with("> Vote for a road") {
+      "vote {roads[(caravan + forks + seat / 3) % roads.size]}"
+    } else if line.starts_with("> Vote for a bag") {
+      "open {suspect}"
+    } else {
+      continue
+    }
+
+    server.send("{reply}\r\n")
+  }
+
+  if forks != 4 { panic("there were {forks} forks") }
+  if sold_weight != scale {
+    panic("the scale said {scale} lb, but the bags weigh {sold_weight}")
+  }
+
+  balks
+}
 
 fn main() {
   program = Env.get("PROGRAM") else panic("PROGRAM isn't set")
@@ -12,9 +69,11 @@ fn main() {
     else panic("the server didn't start")
   if Exec.stream(server, :output)?.next() is none { panic("the server didn't start") }
 
-  client = net.connect("127.0.0.1", port)
-  greeting = (client.next() else []).utf8_lossy()
-  if not greeting.starts_with("Welcome") { panic("the server didn't greet a player") }
+  balks = tasks.map_index(caravan_count * caravan_size, i => {
+    play(port, i / caravan_size, i % caravan_size)
+  })
+
+  if balks.sum() == 0 { panic("no donkey ever balked") }
 
   // On Windows, :term is a kill.
   stopped = exec.stop(server, :term, 10s)
