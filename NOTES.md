@@ -15,3 +15,27 @@
 4. Nobody else is shown my bag until a vote opens it or we reach the market.
 5. The market pays me for exactly what survived, and I pay only my own tolls and fines.
 6. Nobody can hold up the game by staying silent, leaving or voting badly.
+
+## Other rules
+- Seats are shuffled for each journey. The first seat drives at the first fork, and so on round.
+- A tied vote goes to the driver's choice, or else to that of the next trader who backed one of the
+  tied. Votes are secret until the turn ends, and then everyone sees who voted for what.
+- A move can be changed until the turn ends, which is when everyone has moved or time is up.
+- When time is up, a trader who hasn't packed carries a random bag. With no votes, the donkey takes
+  the ford, and the bag that's opened is the first unopened one from the driver's.
+- A declaration counts for one fork, and making none is fined like a lie. It names at most six of
+  each item. Anything else can be said with `say`, which costs nothing.
+- A bag is opened at most once at a fork. You may vote for your own, and pay yourself nothing.
+- Items are thrown out by their weight with water, and the cheapest first among equals. A bag is cut
+  down to its share even if less would have satisfied the donkey.
+- Each fork's limits are drawn at random, for each bag: 14 to 19 lb for the ford and the bridge, and
+  12 to 17 for the climb, less 1 lb for each fork already passed. A toll is 1 to 3 coins.
+- Purses start at 0 and may go below it. Traders who tie for the most coins share the win.
+- A trader who leaves or is cut off can't come back to that journey or win it. Their bag stays on
+  the donkey, a move that they had made still counts, and the others play on, however few.
+- Any member may start a journey, and nobody can join during one. There are no passwords, so anyone
+  who knows a caravan's name can join it. The default caravan is `well`.
+- Names are 1 to 16 ASCII letters or digits, are shown in lower case, and are unique in a caravan.
+- A line is at most 500 bytes, and speech can't hold control characters. After a burst of 60 lines,
+  a player's lines are taken at five a second.
+- A connection is closed after an hour of silence, or once 64 KB is waiting to be sent to it.
