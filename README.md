@@ -64,7 +64,7 @@ print on ties, silence and leaving.
 **Only tested:**
 - What each road does to a bag, which items are thrown out, the counting of votes, tolls, fines and
   final totals, that each new weight is announced, and that every game ends. Random games check
-  these against a separately written referee.
+  these against a referee in the tests that shares no logic with the game, and examples cover ties.
 - That bags and votes stay secret.
 - The wording of what's sent, parsing, joining, leaving, time limits and players who act at once.
 
