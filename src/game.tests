@@ -121,6 +121,16 @@ test "opening an honest, light bag costs the accusers, and the donkey balks agai
   expect game.play(0, :open(1), edit news) fails :already_opened
 }
 
+test "a tied vote for a bag goes to the driver's choice" {
+  var game = packed([easy, steep, easy])
+  _ = game.vote_all(List.filled(4, Road.bridge))
+  _ = game.vote_all(List.filled(4, Road.climb))
+
+  // Seat 1 is driving now, and wants seat 3's bag.
+  heard = game.accuse([2, 3, 2, 3]).heard_by(0)
+  expect heard.any(event => event is :opened(opening) and opening.suspect.seat == 3)
+}
+
 test "those who voted for the bridge still pay after a balk" {
   var game = packed([Fork { ..steep, bridge: 14 }, easy])
   _ = game.vote_all([:ford, :bridge, :bridge, :climb])

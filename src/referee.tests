@@ -44,6 +44,7 @@ data Referee {
   declarations: List<Move?> = [],
   road_votes: List<Move?> = [],
   road: Road = :ford,
+  opened: List<Int> = [],
   forks_crossed: Int = 0,
   has_sold: Bool = false,
 }
@@ -55,9 +56,21 @@ fn Referee.share(self) -> Int {
   [fork.ford, fork.bridge, fork.climb][Int(@road)]
 }
 
-fn Referee.is_most_popular(self, choice: Move) -> Bool {
-  support = @moves.count(move => move == choice)
-  @moves.all(other => other is none or @moves.count(move => move == other) <= support)
+// The seats in order, starting with the driver's.
+fn Referee.round(self) -> List<Int> {
+  List.filled_by(@heaps.size, step => (@forks_crossed + step) % @heaps.size)
+}
+
+// Going round the table, a vote takes the lead only if it has more support than the leader.
+fn Referee.elect(self) -> Move? {
+  var leader: Move? = none, most = 0
+  for seat in @round() {
+    vote = @moves[seat] else continue
+    support = @moves.count(move => move == vote)
+    if support > most { (leader, most) = (vote, support) }
+  }
+
+  leader
 }
 
 fn Referee.open(edit self, seat: Int) {
@@ -104,7 +117,8 @@ fn Referee.hear(edit self, event: Event) {
     :own_bag(bag) => expect counts(bag.goods) == counts_in(@heaps[0])
     :asked_for_road => @declarations = @moves
     :road_chosen(road, _) => {
-      expect @is_most_popular(:vote(road))
+      expect (@elect() else :vote(:ford)) == :vote(road)
+      @opened = []
       @road = road
       @road_votes = @moves
     }
@@ -114,7 +128,9 @@ fn Referee.hear(edit self, event: Event) {
     }
     :opened(opening) => {
       seat = opening.suspect.seat
-      expect @is_most_popular(:open(seat))
+      unopened = @round().filter(other => not @opened.has(other))
+      expect (@elect() else :open(unopened[0])) == :open(seat)
+      @opened.push(seat)
       expect counts(opening.bag.goods) == counts_in(@heaps[seat])
       @open(seat)
     }
