@@ -1,9 +1,10 @@
-// Plays random games, and checks all that's announced against a referee who follows README.md's
-// rules with a heap of single items. It shares no logic with the game.
+// A referee who follows README.md and NOTES.md with a heap of single items, and works out all that
+// each seat should hear or see. It shares no logic with the game, so a game that tells anyone more,
+// less or something else disagrees with it.
 import random
-import ./bag { Goods }
+import ./bag { Bag, Goods, Wetness }
 import ./game { Game }
-import ./news { Event, Move, News }
+import ./news { Event, Move, News, Opening, Sale, Standing, Suspect }
 import ./road { Fork, Road }
 
 data Item { kind: Int, pounds: Int, water: Int = 0 }
@@ -18,15 +19,17 @@ fn Item.weight(self) -> Int { @pounds + @water }
 
 fn Item.price(self) -> Int { [12, 7, 8 - 2 * @water, 8][@kind] }
 
-fn counts(goods: Goods) -> List<Int> { [goods.salt, goods.sponges, goods.wool, goods.pots] }
-
-fn counts_in(heap: [Item]) -> List<Int> {
-  List.filled_by(4, kind => heap.count(item => item.kind == kind))
+fn goods_in(heap: [Item]) -> Goods {
+  counts = List.filled_by(4, kind => heap.count(item => item.kind == kind))
+  Goods { salt: counts[0], sponges: counts[1], wool: counts[2], pots: counts[3] }
 }
 
 fn heap_of(goods: Goods) -> List<Item> {
   var heap = List<Item>()
-  for kind, count in counts(goods) { heap.grow_by(count, Item { kind, pounds: dry_pounds[kind] }) }
+  for kind, count in [goods.salt, goods.sponges, goods.wool, goods.pots] {
+    heap.grow_by(count, Item { kind, pounds: dry_pounds[kind] })
+  }
+
   heap
 }
 
@@ -36,167 +39,306 @@ fn lose_a_quarter(edit heap: List<Item>, kind: Int) {
   }
 }
 
-data Referee {
-  heaps: List<List<Item>>,
-  purses: List<Int>,
-  route: List<Fork>,
-  moves: List<Move?>,  // each trader's latest in this turn
-  declarations: List<Move?> = [],
-  road_votes: List<Move?> = [],
-  road: Road = :ford,
-  opened: List<Int> = [],
-  forks_crossed: Int = 0,
-  has_sold: Bool = false,
+data Player {
+  seat: Size,
+  heap: List<Item>,
+  purse: Int = 0,
+  has_left: Bool = false,
+  move: Move? = none,       // the latest in this turn
+  declared: Goods? = none,  // at this fork
+  road_vote: Road? = none,
+  heard: List<Event> = [],
 }
 
-fn Referee.load(self) -> Int { @heaps.sum(heap => heap.sum(item => item.weight())) }
+fn Player.is_awaited(self) -> Bool { @move is none and not @has_left }
+
+pub type Want = packs | declarations | road_votes | bag_votes | nothing
+
+pub type Referee {
+  players: List<Player>,
+  route: List<Fork>,
+  pub readonly want: Want = :packs,
+  pub readonly turns: Int = 0,
+  road: Road = :ford,
+  opened: List<Size> = [],  // at this fork
+  wetness: Int = 0,
+  forks_crossed: Int = 0,
+}
+
+pub fn Referee.new(spare_bags: [Goods], route: List<Fork>) -> Referee {
+  players = List.filled_by(spare_bags.size, seat => {
+    Player { seat, heap: heap_of(spare_bags[seat]), heard: [:asked_to_pack] }
+  })
+
+  Referee { players, route }
+}
+
+pub fn Referee.goods(self, seat: Size) -> Goods { goods_in(@players[seat].heap) }
+
+fn Referee.as_bag(self, goods: Goods) -> Bag { Bag(goods, Wetness.all[@wetness]) }
+
+fn Referee.load(self) -> Int {
+  @players.sum(player => player.heap.sum(item => item.weight()))
+}
 
 fn Referee.share(self) -> Int {
   fork = @route[@forks_crossed]
   [fork.ford, fork.bridge, fork.climb][Int(@road)]
 }
 
+fn Referee.seats(self, test: fn(Player) -> Bool) -> List<Size> {
+  @players.filter(test).map(player => player.seat)
+}
+
 // The seats in order, starting with the driver's.
-fn Referee.round(self) -> List<Int> {
-  List.filled_by(@heaps.size, step => (@forks_crossed + step) % @heaps.size)
+fn Referee.round(self) -> List<Size> {
+  List.filled_by(@players.size, step => Size((@forks_crossed + step) % @players.size))
 }
 
 // Going round the table, a vote takes the lead only if it has more support than the leader.
 fn Referee.elect(self) -> Move? {
   var leader: Move? = none, most = 0
   for seat in @round() {
-    vote = @moves[seat] else continue
-    support = @moves.count(move => move == vote)
+    vote = @players[seat].move else continue
+    support = @players.count(player => player.move == vote)
     if support > most { (leader, most) = (vote, support) }
   }
 
   leader
 }
 
-fn Referee.open(edit self, seat: Int) {
-  is_true =
-    @declarations[seat] is some(:declare(goods)) and counts(goods) == counts_in(@heaps[seat])
-  for voter in 0..@moves.size {
-    if @moves[voter] == :open(seat) {
-      (payer, payee) = if is_true { (voter, seat) } else { (seat, voter) }
-      @purses[payer] -= 2
-      @purses[payee] += 2
+fn Referee.suspect(self, seat: Size) -> Suspect {
+  Suspect { seat, declared: @players[seat].declared.map(goods => @as_bag(goods)) }
+}
+
+fn Referee.signpost(self) -> Event {
+  :fork_reached(@forks_crossed + 1, @route[@forks_crossed], @round()[0])
+}
+
+fn Referee.balk(self) -> List<Event> {
+  suspects = @seats(player => not @opened.has(player.seat)).map(seat => @suspect(seat))
+  [:balked(@road, @load(), @share() * @players.size), :asked_for_bag(suspects, @share())]
+}
+
+fn Referee.tell_all(edit self, events: List<Event>) {
+  for edit player in @players { player.heard.extend(events) }
+}
+
+// Returns what this seat should have heard since it was last asked.
+pub fn Referee.take_heard(edit self, seat: Size) -> List<Event> {
+  replace(edit @players[seat].heard, [])
+}
+
+// What this seat should see by looking, before the market.
+pub fn Referee.view(self, seat: Size) -> List<Event> {
+  road_so_far: List<Event> = if @want is :packs {
+    []
+  } else {
+    [@signpost(), :weighed(@load()), :own_bag(@as_bag(@goods(seat)))]
+  }
+
+  standings = @players.map(player => {
+    Player { purse, declared, has_left, .. } = player
+    Standing { purse, declared, has_left, is_awaited: player.is_awaited() }
+  })
+
+  own_move: List<Event> = if @players[seat].move is some(move) { [:noted(move)] } else { [] }
+  question: List<Event> = match @want {
+    :packs => [:asked_to_pack]
+    :declarations => [:asked_to_declare]
+    :road_votes => [:asked_for_road]
+    :bag_votes => @balk()
+    :nothing => panic("nobody looks at a finished game")
+  }
+
+  road_so_far + [Event.standings(standings)] + own_move + question
+}
+
+pub fn Referee.allows(self, move: Move) -> Bool {
+  match move {
+    :pack(goods) => @want is :packs and heap_of(goods).size == 6
+    :declare(_) => @want is :declarations
+    :vote(_) => @want is :road_votes
+    :open(seat) => @want is :bag_votes and not @opened.has(seat)
+  }
+}
+
+pub fn Referee.play(edit self, seat: Size, move: Move) {
+  @players[seat].move = move
+  if move is :pack(goods) { @players[seat].heap = heap_of(goods) }
+  if move is :declare(goods) {
+    @players[seat].declared = goods
+    @tell_all([:declared(seat, goods)])
+  } else {
+    for edit player in @players {
+      player.heard.push(if player.seat == seat { :noted(move) } else { :moved(seat) })
     }
+  }
+
+  if not @players.any(player => player.is_awaited()) { @end_turn() }
+}
+
+pub fn Referee.leave(edit self, seat: Size) {
+  @players[seat].has_left = true
+  if not @players.any(player => player.is_awaited()) { @end_turn() }
+}
+
+pub fn Referee.time_out(edit self) {
+  @tell_all([:timed_out(@seats(player => player.is_awaited()))])
+  @end_turn()
+}
+
+fn Referee.end_turn(edit self) {
+  match @want {
+    :packs => @weigh_and_go_on()
+    :declarations => {
+      @want = :road_votes
+      @tell_all([:asked_for_road])
+    }
+    :road_votes => {
+      @road = if @elect() is some(:vote(road)) { road } else { :ford }
+      for edit player in @players {
+        player.road_vote = if player.move is some(:vote(road)) { road } else { none }
+      }
+
+      @tell_all([:road_chosen(@road, @players.map(player => player.road_vote))])
+      @balk_or_cross()
+    }
+    :bag_votes => {
+      unopened = @round().filter(seat => not @opened.has(seat))
+      votes = @players.map(player => if player.move is some(:open(seat)) { seat } else { none })
+      @tell_all([:bag_chosen(votes)])
+      @open(if @elect() is some(:open(seat)) { seat } else { unopened[0] })
+      @balk_or_cross()
+    }
+    :nothing => panic("nobody moves in a finished game")
+  }
+
+  for edit player in @players { player.move = none }
+  @turns += 1
+}
+
+fn Referee.open(edit self, seat: Size) {
+  bag = @as_bag(@goods(seat))
+  was_honest = @players[seat].declared == bag.goods
+  accusers = @seats(player => player.move == :open(seat) and player.seat != seat)
+  for accuser in accusers {
+    (payer, payee) = if was_honest { (accuser, seat) } else { (seat, accuser) }
+    @players[payer].purse -= 2
+    @players[payee].purse += 2
   }
 
   share = @share()
-  edit heap = @heaps[seat]
+  var ditch = List<Item>()
+  edit heap = @players[seat].heap
   heap.sort_by(item => (item.weight(), -item.price()))
-  while heap.sum(item => item.weight()) > share { _ = heap.pop() }
+  while heap.sum(item => item.weight()) > share { ditch.push(heap.remove(heap.size - 1)) }
+
+  @opened.push(seat)
+  suspect = @suspect(seat)
+  opening = Opening { suspect, bag, was_honest, accusers, coins: 2, thrown: goods_in(ditch) }
+  @tell_all([:opened(opening), :weighed(@load())])
 }
 
-fn Referee.cross(edit self) {
-  for seat in 0..@heaps.size {
-    if @road is :ford { lose_a_quarter(edit @heaps[seat], salt) }
-    if @road is :climb { lose_a_quarter(edit @heaps[seat], pot) }
-    if @road is :bridge and @road_votes[seat] == :vote(:bridge) {
-      @purses[seat] -= @route[@forks_crossed].toll
-    }
+fn Referee.balk_or_cross(edit self) {
+  if @load() > @share() * @players.size {
+    @want = :bag_votes
+    return @tell_all(@balk())
+  }
 
-    for edit item in @heaps[seat] {
-      full = water_when_soaked[item.kind]
-      item.water = match @road {
-        :ford => full
-        :bridge => max(item.water - full / 2, 0)
-        :climb => 0
-      }
-    }
+  if @road is :bridge {
+    toll = @route[@forks_crossed].toll
+    payers = @seats(player => player.road_vote == :bridge)
+    for seat in payers { @players[seat].purse -= toll }
+    @tell_all([:toll_paid(toll, payers)])
+  }
+
+  @wetness = [2, max(@wetness - 1, 0), 0][Int(@road)]
+  for edit player in @players {
+    if @road is :ford { lose_a_quarter(edit player.heap, salt) }
+    if @road is :climb { lose_a_quarter(edit player.heap, pot) }
+    for edit item in player.heap { item.water = water_when_soaked[item.kind] * @wetness / 2 }
   }
 
   @forks_crossed += 1
+  @tell_all([:crossed(@road)])
+  @weigh_and_go_on()
 }
 
-fn Referee.hear(edit self, event: Event) {
-  match event {
-    :weighed(pounds) => expect pounds == @load()
-    :own_bag(bag) => expect counts(bag.goods) == counts_in(@heaps[0])
-    :asked_for_road => @declarations = @moves
-    :road_chosen(road, _) => {
-      expect (@elect() else :vote(:ford)) == :vote(road)
-      @opened = []
-      @road = road
-      @road_votes = @moves
-    }
-    :balked(road, load, limit) => {
-      expect (road, load, limit) == (@road, @load(), @share() * @heaps.size)
-      expect load > limit
-    }
-    :opened(opening) => {
-      seat = opening.suspect.seat
-      unopened = @round().filter(other => not @opened.has(other))
-      expect (@elect() else :open(unopened[0])) == :open(seat)
-      @opened.push(seat)
-      expect counts(opening.bag.goods) == counts_in(@heaps[seat])
-      @open(seat)
-    }
-    :crossed(road) => {
-      expect road == @road and @load() <= @share() * @heaps.size
-      @cross()
-    }
-    :sold(sales, _) => {
-      expect @forks_crossed == 4 and sales.size == @heaps.size
-      for seat, sale in sales {
-        expect sale.total == @heaps[seat].sum(item => item.price()) + @purses[seat]
-      }
+fn Referee.weigh_and_go_on(edit self) {
+  @tell_all([:weighed(@load())])
+  if @forks_crossed == 4 { return @sell() }
 
-      @has_sold = true
-    }
-    else => {}
+  @want = :declarations
+  @opened = []
+  for seat in 0..@players.size {
+    @players[seat].declared = none
+    events: List<Event> = [@signpost(), :own_bag(@as_bag(@goods(seat))), :asked_to_declare]
+    @players[seat].heard.append(events)
   }
 }
 
-// Returns a move of the kind that the game wants, which may be for a bag that's already open.
-fn random_move(game: Game, seat: Int, edit rng: random.Rng) -> Move {
-  match game.phase {
-    :packing => :pack(bag.draw_goods(edit rng))
-    :declaring if rng.below(2) == 0 => :declare(game.donkey.bags[seat].goods)
-    :declaring => :declare(bag.draw_goods(edit rng))
-    :choosing => :vote(Road.all[rng.below(3)])
-    :balking(_) | :over => :open(rng.below(game.donkey.bags.size))
+fn Referee.sell(edit self) {
+  @want = :nothing
+  sales = @players.map(player => {
+    Player { seat, purse, heap, .. } = player
+    Sale { seat, bag: @as_bag(goods_in(heap)), purse, total: heap.sum(it => it.price()) + purse }
+  })
+
+  present = @seats(player => not player.has_left)
+  winners = present.filter(seat => present.all(other => sales[other].total <= sales[seat].total))
+  @tell_all([:sold(sales, winners)])
+}
+
+// This is usually of the kind that's wanted, though it may be for a bag that's already open.
+pub fn Referee.random_move(self, seat: Size, edit rng: random.Rng) -> Move {
+  match if rng.below(10) == 0 { Want.all[rng.below(Want.all.size)] } else { @want } {
+    :packs => :pack(bag.draw_goods(edit rng))
+    :declarations if rng.below(2) == 0 => :declare(@goods(seat))
+    :declarations => :declare(bag.draw_goods(edit rng))
+    :road_votes => :vote(Road.all[rng.below(3)])
+    :bag_votes => :open(rng.below(@players.size))
+    :nothing => :pack(Goods { salt: rng.below(7), wool: rng.below(7) })
   }
 }
 
-test "a referee agrees with every weight, balk, opening and payment" (seed: u64) {
+test "a referee agrees with all that each seat hears and sees, at every step" (seed: u64) {
   var rng = random.new(seed), news = News()
   size = rng.between(4, 7)
   spare_bags = List.filled_by(size, _ => bag.draw_goods(edit rng))
   route = road.draw_route(edit rng)
-  no_moves: List<Move?> = List.filled(size, none)
-  heaps = spare_bags.map(goods => heap_of(goods))
-  var referee = Referee { heaps, purses: List.filled(size, 0), route, moves: no_moves }
-  var game = Game(spare_bags, route, edit news)
+  var referee = Referee(spare_bags, route), game = Game(spare_bags, route, edit news)
+  loop {
+    for seat in 0..size { expect news.heard_by(seat) == referee.take_heard(seat) }
+    expect (game.turn, game.phase is :over) == (referee.turns, referee.want is :nothing)
+    if game.phase is :over { break }
 
-  while game.phase is not :over {
+    for seat in 0..size { expect game.view(seat) == referee.view(seat) }
     news = News()
-    turn = game.turn
     seat = rng.below(size)
     match rng.below(100) {
-      0 => game.leave(seat, edit news)
-      1..=8 => game.time_out(edit news)
+      0 => {
+        game.leave(seat, edit news)
+        referee.leave(seat)
+      }
+      1..=8 => {
+        game.time_out(edit news)
+        referee.time_out()
+      }
       else => {
-        move = random_move(game, seat, edit rng)
-        game.play(seat, move, edit news) catch :already_opened { continue }
-        referee.moves[seat] = move
-        if move is :pack(goods) { referee.heaps[seat] = heap_of(goods) }
+        move = referee.random_move(seat, edit rng)
+        if referee.allows(move) {
+          game.play(seat, move, edit news)
+          referee.play(seat, move)
+        } else {
+          expect game.play(seat, move, edit news) fails _
+        }
       }
     }
-
-    heard = news.heard_by(0)
-    load = referee.load()
-    for event in heard { referee.hear(event) }
-    if game.turn > 0 and referee.load() != load { expect heard.has(:weighed(referee.load())) }
-    if game.turn != turn { referee.moves = no_moves }
 
     // There's one turn to pack. At each fork there are two, and at most one for each bag.
     expect game.turn <= 1 + 4 * (2 + size)
   }
-
-  expect referee.has_sold
 }
 
 // Four salt and two sponges weigh the same as six pots, as long as nothing gets wet or broken.
