@@ -150,6 +150,24 @@ test "soaked sponges make the donkey balk, and a vote opens a liar's bag" with s
   })
 }
 
+test "declare truth names my own goods as they are now, at every fork" with scenarios {
+  with_server(() => {
+    start_journey()
+    for extra, name in four { _ = send(name, "pack {extra} pots {6 - extra} sponges") }
+
+    // The climbs break a pot each, and these loads are too light for any balk.
+    for climbs in 0..4 {
+      heard = all_send(four, "declare truth")
+      for extra, name in four {
+        pots = ["", ", 1 pot", ", 2 pots", ", 3 pots"][max(extra - climbs, 0)]
+        expect heard.contains("{name} declares {6 - extra} sponges{pots}.\n")
+      }
+
+      _ = all_send(four, "vote climb")
+    }
+  })
+}
+
 test "three go on to market without the fourth, and can then start again" with scenarios {
   with_server(() => {
     start_journey()

@@ -1,0 +1,122 @@
+// Plays random journeys through the inn, and reads the very lines that each guest would be sent.
+import tasks
+import ./bag { Goods }
+import ./news { Event }
+import ./referee { Referee }
+import ./road { Fork }
+
+const turn_time = 120s
+
+// An inn with one caravan on the road. `guests` and `names` are in seat order.
+type Party { inn: Inn, guests: List<GuestId>, names: List<Text> }
+
+// The seed shuffles the seats. The game is then swapped for one with a known route and bags.
+fn set_out(spare_bags: [Goods], route: List<Fork>, seed: u64) -> Party {
+  var inn = Inn { turn_time }, tx = Tx.for_test(), news = News()
+  var guests = Map<Text, GuestId>()
+  for i in 0..spare_bags.size {
+    guests["t{i}"] = inn.mail.add_guest()
+    inn.join(edit tx, guests["t{i}"], "well", "t{i}")
+  }
+
+  inn.start(edit tx, guests["t0"], seed)
+  for _, guest in guests { _ = inn.mail.take_outbox(guest) }
+  edit journey = inn.caravans.at_to_edit("well").journey else panic("it has started")
+  journey.game = Game(spare_bags, route, edit news)
+  names = copy journey.names
+  Party { inn, guests: names.map(name => guests[name]), names }
+}
+
+fn Party.game(self) -> Game? { @inn.caravans.at("well").journey?.game }
+
+// Returns false if the order is refused.
+fn Party.order(edit self, seat: Seat, order: Order) -> Bool {
+  var tx = Tx.for_test()
+  @inn.play(edit tx, @guests[seat], order) catch _ { return false }
+  true
+}
+
+fn Party.leave(edit self, seat: Seat) {
+  var tx = Tx.for_test()
+  @inn.leave(edit tx, @guests[seat])
+}
+
+fn Party.wait_out_turn(edit self) {
+  var tx = Tx.for_test()
+  _ = tasks.sleep(turn_time)
+  for caravan in @inn.overdue_caravans() { @inn.time_out(edit tx, caravan) }
+}
+
+fn Party.read(edit self, seat: Seat) -> Text {
+  @inn.mail.take_outbox(@guests[seat]).text.replace("\r\n", "\n")
+}
+
+fn Party.look(edit self, seat: Seat) -> Text {
+  var tx = Tx.for_test()
+  @inn.look(edit tx, @guests[seat])
+  @read(seat)
+}
+
+fn Party.in_words(self, events: [Event]) -> Text {
+  events.map(event => "{story.tell(event, @names)}\n").join("")
+}
+
+// A declaration that happens to be true is made by `declare truth`.
+fn Party.order_for(self, move: Move, true_goods: Goods) -> Order {
+  match move {
+    :pack(goods) => :pack(goods)
+    :declare(goods) => if goods == true_goods { :declare_truth } else { :declare(goods) }
+    :vote(road) => :vote(road)
+    :open(seat) => :open(@names[seat])
+  }
+}
+
+test "each guest is sent just what the referee says, in every turn and by look" (seed: u64) {
+  var rng = random.new(seed)
+  size = rng.between(4, 7)
+  spare_bags = List.filled_by(size, _ => bag.draw_goods(edit rng))
+  route = road.draw_route(edit rng)
+  var party = set_out(spare_bags, route, seed), referee = Referee(spare_bags, route)
+  var present = List.filled_by(size, seat => Seat(seat))
+  for seat in present { _ = referee.take_heard(seat) }
+
+  while referee.want is not :nothing {
+    mover = present[rng.below(present.size)]
+    expect party.look(mover) == party.in_words(referee.view(mover)) + "  You have 120 seconds.\n"
+
+    turn = referee.turns
+    var opening = ""
+    match rng.below(100) {
+      0..=1 if present.size > 1 => {
+        party.leave(mover)
+        referee.leave(mover)
+        present.retain(seat => seat != mover)
+        opening = "{party.names[mover]} has left.\n"
+      }
+      2..=8 => {
+        party.wait_out_turn()
+        referee.time_out()
+      }
+      else => {
+        move = referee.random_move(mover, edit rng)
+        order = party.order_for(move, referee.goods(mover))
+        expect party.order(mover, order) == referee.allows(move)
+        if referee.allows(move) { referee.play(mover, move) }
+      }
+    }
+
+    closing = if referee.want is :nothing {
+      "> For another journey, type: start\n"
+    } else if referee.turns != turn {
+      "  You have 120 seconds.\n"
+    } else {
+      ""
+    }
+
+    for seat in present {
+      expect party.read(seat) == opening + party.in_words(referee.take_heard(seat)) + closing
+    }
+  }
+
+  expect party.game() is none
+}
