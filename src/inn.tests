@@ -120,3 +120,70 @@ test "each guest is sent just what the referee says, in every turn and by look" 
 
   expect party.game() is none
 }
+
+// Plays a journey in which two traders hide their bags, and returns all that the others are sent
+// until one of those bags is opened or sold. If `is_swapped`, the two have each other's goods,
+// which no road lets the scale tell apart, and they try out other votes before their real ones.
+fn others_transcript(seed: u64, is_swapped: Bool) -> Text {
+  var rng = random.new(seed), transcript = ""
+  size = rng.between(4, 7)
+  var seats = List.filled_by(size, seat => Seat(seat))
+  rng.shuffle(edit seats)
+  (hiders, watchers) = (seats[..2], seats[2..])
+  var spare_bags = List.filled_by(size, _ => bag.draw_goods(edit rng))
+  var cargo = List.filled_by(size, _ => bag.draw_goods(edit rng))
+  if is_swapped {
+    spare_bags.swap(hiders[0], hiders[1])
+    cargo.swap(hiders[0], hiders[1])
+  }
+
+  var party = set_out(spare_bags, road.draw_route(edit rng), seed)
+  var unopened = List<Seat>()  // Votes are for these, so that the hiders are opened last.
+  loop {
+    phase = party.game()?.phase else return transcript
+    if phase is :declaring { unopened = watchers + hiders }
+    is_late = rng.below(10) == 0
+
+    for seat in seats {
+      decoy: Order? = match phase {
+        :choosing => :vote(if is_swapped { :ford } else { :climb })
+        :balking(_) => :open(party.names[hiders[Int(is_swapped)]])
+        else => none
+      }
+
+      if hiders.has(seat) and decoy is some(order) { expect party.order(seat, order) }
+      for watcher in watchers { transcript.add(party.look(watcher)) }
+
+      order: Order = match phase {
+        :packing => :pack(cargo[seat])
+        :declaring if watchers.has(seat) and rng.below(2) == 0 => :declare_truth
+        :declaring => :declare(bag.draw_goods(edit rng))
+        :choosing => :vote(road.Road.all[rng.below(3)])
+        :balking(_) | :over => :open(party.names[unopened[0]])
+      }
+
+      if is_late and seat == seats.last() {
+        party.wait_out_turn()
+      } else {
+        expect party.order(seat, order)
+      }
+    }
+
+    if phase is :balking(_) and hiders.has(unopened.remove(0)) { return transcript }
+    for watcher in watchers {
+      transcript.add(party.read(watcher).cut_text("=== The market").0)
+    }
+  }
+}
+
+test "nobody can tell which of two others has which bag, or how they mean to vote" (seed: u64) {
+  expect others_transcript(seed, false) == others_transcript(seed, true)
+}
+
+test "those journeys keep their secrets through wet balks as late as the last fork" {
+  expect List.filled_by(20, seed => others_transcript(u64(seed), false)).any(transcript => {
+    transcript.cut_text("=== Fork 4").1 is some(rest)
+      and rest.contains("bag is opened")
+      and rest.contains("(soaked")
+  })
+}
