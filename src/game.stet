@@ -1,6 +1,8 @@
 // One journey from the inn to the market. It's played in turns, in which everyone moves at once.
 // Nothing here knows about names, words or time: a change only reports what happened, as News.
-import ./bag { Bag, Goods, bag_size }
+part promises
+
+import ./bag { Bag, Goods, bag_size, true_weight }
 import ./ballot
 import ./donkey { Donkey, Seat, carries_nothing_new, is_overloaded, true_load }
 import ./news { Event, Move, News, Opening, Sale, Standing, Suspect }
@@ -14,11 +16,11 @@ pub type Phase = packing | declaring | choosing | balking(Road) | over
 
 data Trader {
   has_left: Bool = false,
-  purse: Int = 0,      // Tolls and fines can take this below zero.
-  move: Move? = none,  // in this turn
+  purse: Int = 0,           // Tolls and fines can take this below zero.
+  move: Move? = none,       // in this turn
+  declared: Goods? = none,  // at this fork
 
-  // These are for the current fork.
-  declared: Goods? = none,
+  // These are set as each road is chosen.
   backed: Road? = none,
   is_opened: Bool = false,
 }
@@ -38,12 +40,21 @@ pub type Game {
   pub readonly turn: Int = 0,  // how many have ended
 }
   claim @fork_index < @route.size and @traders.size == @donkey.bags.size
+  claim min_traders <= @traders.size <= max_traders
 
   // The donkey balks only when it's over the limit for the road ahead.
   claim if @phase is :balking(road) { is_overloaded(@donkey, @route[@fork_index], road) }
 
+  // During a balk the opened bags are light enough, so there's always an unopened one to vote for.
+  // Only those have votes.
+  claim if @phase is :balking(road) {
+    opened_are_light(@traders, @donkey, @route[@fork_index].share(road))
+      and @traders.any(trader => not trader.is_opened)
+      and every trader in @traders { spares_the_opened(@traders, trader.move) }
+  }
+
   // Once the bags are packed they stay packed, and nothing that they lose ever comes back.
-  claim every pub method {
+  claim every method {
     if old @phase is not :packing {
       @phase is not :packing and carries_nothing_new(old @donkey, @donkey)
     }
@@ -74,10 +85,15 @@ fn Game.weighing(self) -> Event {
   :weighed(@donkey.load())
 }
 
-fn Game.seats_where(self, test: fn(Trader) -> Bool) -> List<Seat> {
+fn seats_where<T>(by_seat: [T], test: fn(T) -> Bool) -> List<Seat> {
+  claim result == range_list(0, by_seat.size).filter(seat => test(by_seat[seat]))
+  claim every seat in result { seat < by_seat.size and test(by_seat[seat]) }
+  claim every seat in 0..by_seat.size { result.has(seat) == test(by_seat[seat]) }
+  claim result.size == by_seat.count(test)
+
   var seats = List<Seat>()
-  for seat, trader in @traders {
-    if test(trader) { seats.push(seat) }
+  for seat, item in by_seat {
+    if test(item) { seats.push(seat) }
   }
 
   seats
@@ -120,7 +136,7 @@ pub fn Game.time_out(edit self, edit news: News) {
   @end_turn(edit news)
 }
 
-fn Game.awaited(self) -> List<Seat> { @seats_where(trader => trader.is_awaited()) }
+fn Game.awaited(self) -> List<Seat> { seats_where(@traders, trader => trader.is_awaited()) }
 
 // Everything that this trader may know of the game as it stands.
 pub fn Game.view(self, seat: Seat) -> List<Event> {
@@ -145,26 +161,27 @@ pub fn Game.view(self, seat: Seat) -> List<Event> {
 }
 
 fn Game.end_turn(edit self, edit news: News) {
+  moves = @traders.map(trader => trader.move)
+  for edit trader in @traders { trader.move = none }
   match @phase {
-    :packing => @set_out(edit news)
+    :packing => @set_out(moves, edit news)
     :declaring => {
       @phase = :choosing
       news.announce(:asked_for_road)
     }
-    :choosing => @choose_road(edit news)
-    :balking(road) => @choose_bag(road, edit news)
+    :choosing => @choose_road(moves, edit news)
+    :balking(road) => @choose_bag(road, moves, edit news)
     :over => {}
   }
 
-  for edit trader in @traders { trader.move = none }
   @turn += 1
 }
 
-fn Game.set_out(edit self, edit news: News) {
-  proved require @phase is :packing
+fn Game.set_out(edit self, moves: [Move?], edit news: News) {
+  proved require @phase is :packing, is_between_turns(self, moves)
 
   @donkey = Donkey(List.filled_by(@traders.size, seat => {
-    if @traders[seat].move is some(:pack(goods)) { goods } else { @donkey.bags[seat].goods }
+    if moves[seat] is some(:pack(goods)) { goods } else { @donkey.bags[seat].goods }
   }))
 
   news.announce(@weighing())
@@ -173,33 +190,34 @@ fn Game.set_out(edit self, edit news: News) {
 
 fn Game.reach_fork(edit self, edit news: News) {
   @phase = :declaring
-  for edit trader in @traders {
-    trader = Trader { has_left: trader.has_left, purse: trader.purse }
-  }
+  for edit trader in @traders { trader.declared = none }
 
   news.announce(:fork_reached(@fork_index + 1, @fork(), @driver()))
   for seat, bag in @donkey.bags { news.whisper(seat, :own_bag(bag)) }
   news.announce(:asked_to_declare)
 }
 
-fn Game.choose_road(edit self, edit news: News) {
-  proved require @phase is :choosing
+fn Game.choose_road(edit self, moves: [Move?], edit news: News) {
+  proved require @phase is :choosing, is_between_turns(self, moves)
 
-  for edit trader in @traders {
-    trader.backed = if trader.move is some(:vote(road)) { road } else { none }
+  votes = moves.map(move => if move is some(:vote(road)) { road } else { none })
+  for seat, edit trader in @traders {
+    trader.backed = votes[seat]
+    trader.is_opened = false
   }
 
-  votes = @traders.map(trader => trader.backed)
   road = ballot.winner(votes, @driver()) else :ford
   news.announce(:road_chosen(road, votes))
   @try_road(road, edit news)
 }
 
 fn Game.try_road(edit self, road: Road, edit news: News) {
-  proved require @phase is :choosing
+  proved require @phase is :choosing, nobody_has_moved(@traders)
+  proved require opened_are_light(@traders, @donkey, @route[@fork_index].share(road))
 
   if not @donkey.balks(@fork(), road) { return @cross(road, edit news) }
 
+  proof an_overload_has_an_unopened_bag(@traders, @donkey, @route[@fork_index].share(road))
   @phase = :balking(road)
   for event in @balk_report(road) { news.announce(event) }
 }
@@ -219,33 +237,41 @@ fn Game.suspect(self, seat: Seat) -> Suspect {
 }
 
 fn Game.suspects(self) -> List<Suspect> {
-  @seats_where(trader => not trader.is_opened).map(seat => @suspect(seat))
+  seats_where(@traders, trader => not trader.is_opened).map(seat => @suspect(seat))
 }
 
 // If nobody votes, this is the bag that's opened: the driver's, or the next that hasn't been.
 fn Game.first_unopened(self) -> Seat {
-  unopened = @seats_where(trader => not trader.is_opened)
+  proved require @phase is :balking(_)
+  claim never panics
+  claim result < @traders.size and not @traders[result].is_opened
+
+  unopened = seats_where(@traders, trader => not trader.is_opened)
   unopened.first_where(seat => seat >= @driver()) else unopened[0]
 }
 
-fn Game.choose_bag(edit self, road: Road, edit news: News) {
-  votes = @traders.map(trader => if trader.move is some(:open(seat)) { seat } else { none })
+fn Game.choose_bag(edit self, road: Road, moves: [Move?], edit news: News) {
+  proved require @phase == :balking(road), is_between_turns(self, moves)
+  proved require every move in moves { spares_the_opened(@traders, move) }
+
+  votes = moves.map(move => if move is some(:open(seat)) { seat } else { none })
   seat = ballot.winner(votes, @driver()) else @first_unopened()
   news.announce(:bag_chosen(votes))
   @phase = :choosing  // This balk is over, though the donkey may balk again.
-  @open(seat, road, edit news)
+  @open(seat, road, moves, edit news)
   news.announce(@weighing())
   @try_road(road, edit news)
 }
 
 // Each bag is opened at most once at a fork, and is then within its share of the limit. So the
 // donkey walks on at the latest when all of them have been opened.
-fn Game.open(edit self, seat: Seat, road: Road, edit news: News) {
-  proved require @phase is :choosing
+fn Game.open(edit self, seat: Seat, road: Road, moves: [Move?], edit news: News) {
+  proved require @phase is :choosing, is_between_turns(self, moves)
+  proved require seat < @traders.size and not @traders[seat].is_opened
 
   bag = @donkey.bags[seat]
   was_honest = @traders[seat].declared == bag.goods
-  accusers = @seats_where(trader => trader.move == :open(seat)).filter(other => other != seat)
+  accusers = seats_where(moves, move => move == :open(seat)).filter(other => other != seat)
   owed = if was_honest { fine } else { -fine }
   for accuser in accusers {
     @traders[accuser].purse -= owed
@@ -264,7 +290,7 @@ fn Game.cross(edit self, road: Road, edit news: News) {
 
   if road is :bridge {
     toll = @fork().toll
-    payers = @seats_where(trader => trader.backed == :bridge)
+    payers = seats_where(@traders, trader => trader.backed == :bridge)
     for seat in payers { @traders[seat].purse -= toll }
     news.announce(:toll_paid(toll, payers))
   }
