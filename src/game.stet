@@ -60,6 +60,11 @@ pub type Game {
     }
   }
 
+  // Every turn brings the market closer, however anyone moves.
+  claim every pub method {
+    if old @phase is not :over { @turn + turns_left(self) <= old @turn + turns_left(old self) }
+  }
+
 pub table Refusal | advice: Str {
   out_of_turn     | "You can't do that now. Type look to see what's wanted."
   wrong_size      | "Pack exactly 6 items, as in: pack 2 salt 1 sponge 2 wool 1 pot"
@@ -69,6 +74,9 @@ pub table Refusal | advice: Str {
 // A trader who doesn't pack carries their seat's bag from `spare_bags`.
 pub fn Game.new(spare_bags: [Goods], take route: List<Fork>, edit news: News) -> Game {
   require min_traders <= spare_bags.size <= max_traders, not route.is_empty()
+
+  // There's one turn to pack. At each fork there are two, and at most one for each bag.
+  claim result.turn == 0 and turns_left(result) == 1 + route.size * (2 + spare_bags.size)
 
   news.announce(:asked_to_pack)
   Game { traders: List.filled(spare_bags.size, Trader {}), donkey: Donkey(spare_bags), route }
@@ -110,6 +118,12 @@ fn Game.refusal(self, move: Move) -> Refusal? {
 
 // A trader may change their move until the turn ends, which it does once everyone has moved.
 pub fn Game.play(edit self, seat: Seat, move: Move, edit news: News) {
+  claim succeeds == is_fair_move(old self, move)
+  claim if fails { identical(self, old self) and identical(news, old news) }
+  claim if succeeds {
+    @turn == old @turn + Int(others_are_done(old @traders, seat))
+  }
+
   if @refusal(move) is some(refusal) { fail refusal }
 
   @traders[seat].move = move
@@ -126,12 +140,16 @@ pub fn Game.play(edit self, seat: Seat, move: Move, edit news: News) {
 
 // The bag stays on the donkey and a move that was made still counts, but nobody waits for more.
 pub fn Game.leave(edit self, seat: Seat, edit news: News) {
+  claim @turn == old @turn + Int(others_are_done(old @traders, seat))
+
   @traders[seat].has_left = true
   if @awaited().is_empty() { @end_turn(edit news) }
 }
 
 // Ends the turn without those who haven't moved.
 pub fn Game.time_out(edit self, edit news: News) {
+  claim @turn == old @turn + 1
+
   news.announce(:timed_out(@awaited()))
   @end_turn(edit news)
 }
@@ -161,6 +179,9 @@ pub fn Game.view(self, seat: Seat) -> List<Event> {
 }
 
 fn Game.end_turn(edit self, edit news: News) {
+  claim @turn == old @turn + 1
+  claim if old @phase is not :over { turns_left(self) < turns_left(old self) }
+
   moves = @traders.map(trader => trader.move)
   for edit trader in @traders { trader.move = none }
   match @phase {
@@ -179,6 +200,7 @@ fn Game.end_turn(edit self, edit news: News) {
 
 fn Game.set_out(edit self, moves: [Move?], edit news: News) {
   proved require @phase is :packing, is_between_turns(self, moves)
+  claim turns_left(self) < turns_left(old self)
 
   @donkey = Donkey(List.filled_by(@traders.size, seat => {
     if moves[seat] is some(:pack(goods)) { goods } else { @donkey.bags[seat].goods }
@@ -199,6 +221,7 @@ fn Game.reach_fork(edit self, edit news: News) {
 
 fn Game.choose_road(edit self, moves: [Move?], edit news: News) {
   proved require @phase is :choosing, is_between_turns(self, moves)
+  claim turns_left(self) < turns_left(old self)
 
   votes = moves.map(move => if move is some(:vote(road)) { road } else { none })
   for seat, edit trader in @traders {
@@ -214,6 +237,7 @@ fn Game.choose_road(edit self, moves: [Move?], edit news: News) {
 fn Game.try_road(edit self, road: Road, edit news: News) {
   proved require @phase is :choosing, nobody_has_moved(@traders)
   proved require opened_are_light(@traders, @donkey, @route[@fork_index].share(road))
+  claim turns_left(self) <= unopened_count(old @traders) + turns_beyond_fork(old self)
 
   if not @donkey.balks(@fork(), road) { return @cross(road, edit news) }
 
@@ -253,6 +277,7 @@ fn Game.first_unopened(self) -> Seat {
 fn Game.choose_bag(edit self, road: Road, moves: [Move?], edit news: News) {
   proved require @phase == :balking(road), is_between_turns(self, moves)
   proved require every move in moves { spares_the_opened(@traders, move) }
+  claim turns_left(self) < turns_left(old self)
 
   votes = moves.map(move => if move is some(:open(seat)) { seat } else { none })
   seat = ballot.winner(votes, @driver()) else @first_unopened()
@@ -268,6 +293,11 @@ fn Game.choose_bag(edit self, road: Road, moves: [Move?], edit news: News) {
 fn Game.open(edit self, seat: Seat, road: Road, moves: [Move?], edit news: News) {
   proved require @phase is :choosing, is_between_turns(self, moves)
   proved require seat < @traders.size and not @traders[seat].is_opened
+  claim every other, trader in @traders {
+    trader.is_opened == (other == seat or (old @traders)[other].is_opened)
+  }
+
+  claim unopened_count(@traders) == unopened_count(old @traders) - 1
 
   bag = @donkey.bags[seat]
   was_honest = @traders[seat].declared == bag.goods
@@ -287,6 +317,7 @@ fn Game.open(edit self, seat: Seat, road: Road, moves: [Move?], edit news: News)
 fn Game.cross(edit self, road: Road, edit news: News) {
   proved require @phase is :choosing
   proved require not is_overloaded(@donkey, @route[@fork_index], road)
+  claim turns_left(self) == turns_beyond_fork(old self)
 
   if road is :bridge {
     toll = @fork().toll

@@ -28,3 +28,36 @@ spec fn nobody_has_moved(traders: [Trader]) -> Bool {
 spec fn is_between_turns(game: Game, moves: [Move?]) -> Bool {
   moves.size == game.traders.size and nobody_has_moved(game.traders)
 }
+
+spec fn is_fair_move(game: Game, move: Move) -> Bool {
+  match move {
+    :pack(goods) =>
+      game.phase is :packing and goods.salt + goods.sponges + goods.wool + goods.pots == 6
+    :declare(_) => game.phase is :declaring
+    :vote(_) => game.phase is :choosing
+    :open(_) => game.phase is :balking(_) and spares_the_opened(game.traders, move)
+  }
+}
+
+spec fn others_are_done(traders: [Trader], seat: Int) -> Bool {
+  every other, trader in traders { other == seat or trader.has_left or trader.move is not none }
+}
+
+spec fn unopened_count(traders: [Trader]) -> Int { traders.count(trader => not trader.is_opened) }
+
+spec fn turns_beyond_fork(game: Game) -> Int {
+  (game.route.size - game.fork_index - 1) * (2 + game.traders.size)
+}
+
+// The most turns that the journey can still take, counting this one.
+spec fn turns_left(game: Game) -> Int {
+  claim if game.phase is :over { result == 0 } else { result > 0 }
+
+  match game.phase {
+    :packing => 3 + game.traders.size + turns_beyond_fork(game)
+    :declaring => 2 + game.traders.size + turns_beyond_fork(game)
+    :choosing => 1 + game.traders.size + turns_beyond_fork(game)
+    :balking(_) => unopened_count(game.traders) + turns_beyond_fork(game)
+    :over => 0
+  }
+}

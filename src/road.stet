@@ -22,6 +22,8 @@ pub fn Fork.limit(self, road: Road, bag_count: Size) -> Int { @share(road) * bag
 
 // The donkey tires as it goes, so the limits tend to fall along the route.
 pub fn draw_route(edit rng: Rng) -> List<Fork> {
+  claim result.size == 4
+
   var route = List<Fork>()
   for tiredness in 0..fork_count {
     route.push(Fork {
