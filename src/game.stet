@@ -3,7 +3,7 @@
 part promises
 
 import ./bag { Bag, Goods, bag_size, true_weight }
-import ./ballot
+import ./ballot { rightful_winner }
 import ./donkey { Donkey, Seat, carries_nothing_new, is_overloaded, true_load }
 import ./news { Event, Move, News, Opening, Sale, Standing, Suspect }
 import ./road { Fork, Road }
@@ -65,6 +65,9 @@ pub type Game {
     if old @phase is not :over { @turn + turns_left(self) <= old @turn + turns_left(old self) }
   }
 
+  // A purse changes only by its owner's tolls and fines. `play` claims this too, after its move.
+  claim every pub method except [play] { is_settled(old self, self) }
+
 pub table Refusal | advice: Str {
   out_of_turn     | "You can't do that now. Type look to see what's wanted."
   wrong_size      | "Pack exactly 6 items, as in: pack 2 salt 1 sponge 2 wool 1 pot"
@@ -77,6 +80,7 @@ pub fn Game.new(spare_bags: [Goods], take route: List<Fork>, edit news: News) ->
 
   // There's one turn to pack. At each fork there are two, and at most one for each bag.
   claim result.turn == 0 and turns_left(result) == 1 + route.size * (2 + spare_bags.size)
+  claim every trader in result.traders { trader == Trader {} }
 
   news.announce(:asked_to_pack)
   Game { traders: List.filled(spare_bags.size, Trader {}), donkey: Donkey(spare_bags), route }
@@ -120,6 +124,7 @@ fn Game.refusal(self, move: Move) -> Refusal? {
 pub fn Game.play(edit self, seat: Seat, move: Move, edit news: News) {
   claim succeeds == is_fair_move(old self, move)
   claim if fails { identical(self, old self) and identical(news, old news) }
+  claim if succeeds { is_settled(after_move(old self, seat, move), self) }
   claim if succeeds {
     @turn == old @turn + Int(others_are_done(old @traders, seat))
   }
@@ -181,6 +186,7 @@ pub fn Game.view(self, seat: Seat) -> List<Event> {
 fn Game.end_turn(edit self, edit news: News) {
   claim @turn == old @turn + 1
   claim if old @phase is not :over { turns_left(self) < turns_left(old self) }
+  claim is_outcome(old self, moves_in(old self), self)
 
   moves = @traders.map(trader => trader.move)
   for edit trader in @traders { trader.move = none }
@@ -201,6 +207,7 @@ fn Game.end_turn(edit self, edit news: News) {
 fn Game.set_out(edit self, moves: [Move?], edit news: News) {
   proved require @phase is :packing, is_between_turns(self, moves)
   claim turns_left(self) < turns_left(old self)
+  claim is_outcome(old self, moves, self)
 
   @donkey = Donkey(List.filled_by(@traders.size, seat => {
     if moves[seat] is some(:pack(goods)) { goods } else { @donkey.bags[seat].goods }
@@ -222,6 +229,7 @@ fn Game.reach_fork(edit self, edit news: News) {
 fn Game.choose_road(edit self, moves: [Move?], edit news: News) {
   proved require @phase is :choosing, is_between_turns(self, moves)
   claim turns_left(self) < turns_left(old self)
+  claim is_outcome(old self, moves, self)
 
   votes = moves.map(move => if move is some(:vote(road)) { road } else { none })
   for seat, edit trader in @traders {
@@ -238,6 +246,11 @@ fn Game.try_road(edit self, road: Road, edit news: News) {
   proved require @phase is :choosing, nobody_has_moved(@traders)
   proved require opened_are_light(@traders, @donkey, @route[@fork_index].share(road))
   claim turns_left(self) <= unopened_count(old @traders) + turns_beyond_fork(old self)
+  claim if has_crossed(old self, self) {
+    pays_tolls(old self, road, self)
+  } else {
+    @phase == :balking(road) and @traders == old @traders
+  }
 
   if not @donkey.balks(@fork(), road) { return @cross(road, edit news) }
 
@@ -278,6 +291,7 @@ fn Game.choose_bag(edit self, road: Road, moves: [Move?], edit news: News) {
   proved require @phase == :balking(road), is_between_turns(self, moves)
   proved require every move in moves { spares_the_opened(@traders, move) }
   claim turns_left(self) < turns_left(old self)
+  claim is_outcome(old self, moves, self)
 
   votes = moves.map(move => if move is some(:open(seat)) { seat } else { none })
   seat = ballot.winner(votes, @driver()) else @first_unopened()
@@ -288,25 +302,50 @@ fn Game.choose_bag(edit self, road: Road, moves: [Move?], edit news: News) {
   @try_road(road, edit news)
 }
 
+fn accusers_of(owner: Seat, moves: [Move?]) -> List<Seat> {
+  claim result.size == accuser_count(moves, owner)
+  claim every seat, move in moves { result.has(seat) == (seat != owner and move == :open(owner)) }
+
+  seats_where(moves, move => move == :open(owner)).filter(seat => seat != owner)
+}
+
+fn charge(edit traders: List<Trader>, payers: [Seat], coins: Int) {
+  claim traders.size == old traders.size and every seat, was in old traders {
+    now = traders[seat]
+    now == Trader { ..was, purse: now.purse }
+      and now.purse == was.purse - if payers.has(seat) { coins } else { 0 }
+  }
+
+  for seat, edit trader in traders {
+    if payers.has(seat) { trader.purse -= coins }
+  }
+}
+
 // Each bag is opened at most once at a fork, and is then within its share of the limit. So the
 // donkey walks on at the latest when all of them have been opened.
 fn Game.open(edit self, seat: Seat, road: Road, moves: [Move?], edit news: News) {
   proved require @phase is :choosing, is_between_turns(self, moves)
   proved require seat < @traders.size and not @traders[seat].is_opened
-  claim every other, trader in @traders {
-    trader.is_opened == (other == seat or (old @traders)[other].is_opened)
+  proved require (rightful_winner(bag_votes(moves), driver_of(self)) else seat) == seat
+  claim every other, was in old @traders {
+    now = @traders[other]
+    now == Trader { ..was, purse: now.purse, is_opened: was.is_opened or other == seat }
+      and now.purse == was.purse + fines(moves, seat, has_told_truth(old self, seat), other)
   }
 
+  // Telling the truth never costs a fine.
+  claim if has_told_truth(old self, seat) { @traders[seat].purse >= (old @traders)[seat].purse }
+
   claim unopened_count(@traders) == unopened_count(old @traders) - 1
+  claim true_weight(@donkey.bags[seat]) <= @route[@fork_index].share(road)
+  claim @donkey.bags == (old @donkey.bags).with_item_at(seat, @donkey.bags[seat])
 
   bag = @donkey.bags[seat]
   was_honest = @traders[seat].declared == bag.goods
-  accusers = seats_where(moves, move => move == :open(seat)).filter(other => other != seat)
+  accusers = accusers_of(seat, moves)
   owed = if was_honest { fine } else { -fine }
-  for accuser in accusers {
-    @traders[accuser].purse -= owed
-    @traders[seat].purse += owed
-  }
+  charge(edit @traders, accusers, owed)
+  @traders[seat].purse += owed * accusers.size
 
   thrown = @donkey.cut_down(seat, @fork().share(road))
   @traders[seat].is_opened = true
@@ -318,11 +357,12 @@ fn Game.cross(edit self, road: Road, edit news: News) {
   proved require @phase is :choosing
   proved require not is_overloaded(@donkey, @route[@fork_index], road)
   claim turns_left(self) == turns_beyond_fork(old self)
+  claim has_crossed(old self, self) and pays_tolls(old self, road, self)
 
   if road is :bridge {
     toll = @fork().toll
     payers = seats_where(@traders, trader => trader.backed == :bridge)
-    for seat in payers { @traders[seat].purse -= toll }
+    charge(edit @traders, payers, toll)
     news.announce(:toll_paid(toll, payers))
   }
 

@@ -61,3 +61,111 @@ spec fn turns_left(game: Game) -> Int {
     :over => 0
   }
 }
+
+// Votes and purses
+
+spec fn driver_of(game: Game) -> Int { game.fork_index % game.traders.size }
+
+spec fn moves_in(game: Game) -> [Move?] { game.traders.map(trader => trader.move) }
+
+spec fn road_votes(moves: [Move?]) -> [Road?] {
+  moves.map(move => if move is some(:vote(road)) { road } else { none })
+}
+
+spec fn bag_votes(moves: [Move?]) -> [Seat?] {
+  moves.map(move => if move is some(:open(seat)) { seat } else { none })
+}
+
+spec fn has_told_truth(game: Game, seat: Int) -> Bool {
+  require 0 <= seat < game.traders.size
+
+  game.traders[seat].declared == game.donkey.bags[seat].goods
+}
+
+spec fn accuser_count(moves: [Move?], owner: Seat) -> Int {
+  range_list(0, moves.size).count(other => other != owner and moves[other] == :open(owner))
+}
+
+// What a seat gains when the owner's bag is opened. Each other trader who voted for that pays the
+// owner 2 coins if the declaration was true, and is otherwise paid 2.
+spec fn fines(moves: [Move?], owner: Seat, was_true: Bool, seat: Int) -> Int {
+  require 0 <= seat < moves.size
+
+  stake = if was_true { 2 } else { -2 }
+  if seat == owner {
+    stake * accuser_count(moves, owner)
+  } else if moves[seat] == :open(owner) {
+    -stake
+  } else {
+    0
+  }
+}
+
+spec fn toll_due(game: Game, road: Road, vote: Road?) -> Int {
+  if road is :bridge and vote == :bridge { game.route[game.fork_index].toll } else { 0 }
+}
+
+spec fn has_crossed(was: Game, now: Game) -> Bool {
+  now.fork_index > was.fork_index or now.phase is :over
+}
+
+spec fn pays_tolls(was: Game, road: Road, now: Game) -> Bool {
+  now.traders.size == was.traders.size and every seat, trader in was.traders {
+    now.traders[seat].purse == trader.purse - toll_due(was, road, trader.backed)
+  }
+}
+
+// The donkey crosses by this road and those who voted for a bridge pay for it. Or else it balks,
+// and the votes and declarations stand.
+spec fn faces_road(was: Game, road: Road, now: Game, seat: Int, vote: Road?, gain: Int) -> Bool {
+  require 0 <= seat < was.traders.size, seat < now.traders.size
+
+  (before, after) = (was.traders[seat], now.traders[seat])
+  if has_crossed(was, now) {
+    after.purse == before.purse + gain - toll_due(was, road, vote)
+  } else {
+    now.phase == :balking(road)
+      and after.purse == before.purse + gain
+      and after.backed == vote
+      and after.declared == before.declared
+  }
+}
+
+// What a turn with these moves does to each trader.
+spec fn is_outcome(was: Game, moves: [Move?], now: Game) -> Bool {
+  moves.size == was.traders.size == now.traders.size and every seat, trader in was.traders {
+    match was.phase {
+      :packing | :over => now.traders[seat].purse == trader.purse
+      :declaring =>
+        now.traders[seat].purse == trader.purse and now.traders[seat].declared == trader.declared
+      :choosing => {
+        road = rightful_winner(road_votes(moves), driver_of(was)) else :ford
+        faces_road(was, road, now, seat, road_votes(moves)[seat], 0)
+      }
+      :balking(road) => {
+        gain = match rightful_winner(bag_votes(moves), driver_of(was)) {
+          some(owner) if owner < moves.size => fines(moves, owner, has_told_truth(was, owner), seat)
+          else => 0
+        }
+
+        faces_road(was, road, now, seat, trader.backed, gain)
+      }
+    }
+  }
+}
+
+// Either a turn has ended with the moves that were made, or at most someone has left.
+spec fn is_settled(was: Game, now: Game) -> Bool {
+  if now.turn != was.turn { return is_outcome(was, moves_in(was), now) }
+  now.traders.size == was.traders.size and every seat, trader in was.traders {
+    now.traders[seat] == Trader { ..trader, has_left: now.traders[seat].has_left }
+  }
+}
+
+spec fn after_move(game: Game, seat: Int, move: Move) -> Game {
+  require 0 <= seat < game.traders.size, is_fair_move(game, move)
+
+  trader = game.traders[seat]
+  declared = if move is :declare(goods) { goods } else { trader.declared }
+  Game { ..game, traders: game.traders.with_item_at(seat, Trader { ..trader, move, declared }) }
+}
