@@ -5,7 +5,7 @@ part promises
 import ./bag { Bag, Goods, bag_size, true_weight }
 import ./ballot { rightful_winner }
 import ./donkey { Donkey, Seat, carries_nothing_new, is_overloaded, true_load }
-import ./news { Event, Move, News, Opening, Sale, Standing, Suspect }
+import ./news { Audience, Event, Move, News, Opening, Sale, Standing, Suspect }
 import ./road { Fork, Road }
 
 pub const min_traders = 4
@@ -82,8 +82,23 @@ pub fn Game.new(spare_bags: [Goods], take route: List<Fork>, edit news: News) ->
   claim result.turn == 0 and turns_left(result) == 1 + route.size * (2 + spare_bags.size)
   claim every trader in result.traders { trader == Trader {} }
 
-  news.announce(:asked_to_pack)
-  Game { traders: List.filled(spare_bags.size, Trader {}), donkey: Donkey(spare_bags), route }
+  traders = List.filled(spare_bags.size, Trader {})
+  game = Game { traders, donkey: Donkey(spare_bags), route }
+  game.announce(:asked_to_pack, edit news)
+  game
+}
+
+// All news goes out through here, and has to be true of the game at that moment.
+fn Game.tell(self, audience: Audience, take event: Event, edit news: News) {
+  proved require weighs_true(self, event)
+
+  news.add(audience, event)
+}
+
+fn Game.announce(self, take event: Event, edit news: News) {
+  proved require weighs_true(self, event)
+
+  @tell(:everyone, event, edit news)
 }
 
 fn Game.fork(self) -> Fork { @route[@fork_index] }
@@ -134,10 +149,10 @@ pub fn Game.play(edit self, seat: Seat, move: Move, edit news: News) {
   @traders[seat].move = move
   if move is :declare(goods) {
     @traders[seat].declared = goods
-    news.announce(:declared(seat, goods))
+    @announce(:declared(seat, goods), edit news)
   } else {
-    news.whisper(seat, :noted(move))
-    news.tell_others(seat, :moved(seat))
+    @tell(:only(seat), :noted(move), edit news)
+    @tell(:all_but(seat), :moved(seat), edit news)
   }
 
   if @awaited().is_empty() { @end_turn(edit news) }
@@ -155,7 +170,7 @@ pub fn Game.leave(edit self, seat: Seat, edit news: News) {
 pub fn Game.time_out(edit self, edit news: News) {
   claim @turn == old @turn + 1
 
-  news.announce(:timed_out(@awaited()))
+  @announce(:timed_out(@awaited()), edit news)
   @end_turn(edit news)
 }
 
@@ -163,6 +178,9 @@ fn Game.awaited(self) -> List<Seat> { seats_where(@traders, trader => trader.is_
 
 // Everything that this trader may know of the game as it stands.
 pub fn Game.view(self, seat: Seat) -> List<Event> {
+  claim every event in result { weighs_true(self, event) }
+  claim @phase is :packing or result.any(event => event is :weighed(_))
+
   var events = List<Event>()
   if @phase is not :packing {
     events.push(:fork_reached(@fork_index + 1, @fork(), @driver()))
@@ -194,7 +212,7 @@ fn Game.end_turn(edit self, edit news: News) {
     :packing => @set_out(moves, edit news)
     :declaring => {
       @phase = :choosing
-      news.announce(:asked_for_road)
+      @announce(:asked_for_road, edit news)
     }
     :choosing => @choose_road(moves, edit news)
     :balking(road) => @choose_bag(road, moves, edit news)
@@ -213,7 +231,7 @@ fn Game.set_out(edit self, moves: [Move?], edit news: News) {
     if moves[seat] is some(:pack(goods)) { goods } else { @donkey.bags[seat].goods }
   }))
 
-  news.announce(@weighing())
+  @announce(@weighing(), edit news)
   @reach_fork(edit news)
 }
 
@@ -221,9 +239,9 @@ fn Game.reach_fork(edit self, edit news: News) {
   @phase = :declaring
   for edit trader in @traders { trader.declared = none }
 
-  news.announce(:fork_reached(@fork_index + 1, @fork(), @driver()))
-  for seat, bag in @donkey.bags { news.whisper(seat, :own_bag(bag)) }
-  news.announce(:asked_to_declare)
+  @announce(:fork_reached(@fork_index + 1, @fork(), @driver()), edit news)
+  for seat, bag in @donkey.bags { @tell(:only(seat), :own_bag(bag), edit news) }
+  @announce(:asked_to_declare, edit news)
 }
 
 fn Game.choose_road(edit self, moves: [Move?], edit news: News) {
@@ -238,7 +256,7 @@ fn Game.choose_road(edit self, moves: [Move?], edit news: News) {
   }
 
   road = ballot.winner(votes, @driver()) else :ford
-  news.announce(:road_chosen(road, votes))
+  @announce(:road_chosen(road, votes), edit news)
   @try_road(road, edit news)
 }
 
@@ -256,11 +274,12 @@ fn Game.try_road(edit self, road: Road, edit news: News) {
 
   proof an_overload_has_an_unopened_bag(@traders, @donkey, @route[@fork_index].share(road))
   @phase = :balking(road)
-  for event in @balk_report(road) { news.announce(event) }
+  for event in @balk_report(road) { @announce(event, edit news) }
 }
 
 fn Game.balk_report(self, road: Road) -> List<Event> {
-  proved require is_overloaded(@donkey, @route[@fork_index], road)
+  proved require @phase == :balking(road)
+  claim every event in result { weighs_true(self, event) }
 
   [
     :balked(road, @donkey.load(), @fork().limit(road, @traders.size)),
@@ -295,10 +314,10 @@ fn Game.choose_bag(edit self, road: Road, moves: [Move?], edit news: News) {
 
   votes = moves.map(move => if move is some(:open(seat)) { seat } else { none })
   seat = ballot.winner(votes, @driver()) else @first_unopened()
-  news.announce(:bag_chosen(votes))
+  @announce(:bag_chosen(votes), edit news)
   @phase = :choosing  // This balk is over, though the donkey may balk again.
   @open(seat, road, moves, edit news)
-  news.announce(@weighing())
+  @announce(@weighing(), edit news)
   @try_road(road, edit news)
 }
 
@@ -350,7 +369,7 @@ fn Game.open(edit self, seat: Seat, road: Road, moves: [Move?], edit news: News)
   thrown = @donkey.cut_down(seat, @fork().share(road))
   @traders[seat].is_opened = true
   suspect = @suspect(seat)
-  news.announce(:opened(Opening { suspect, bag, was_honest, accusers, coins: fine, thrown }))
+  @announce(:opened(Opening { suspect, bag, was_honest, accusers, coins: fine, thrown }), edit news)
 }
 
 fn Game.cross(edit self, road: Road, edit news: News) {
@@ -363,12 +382,12 @@ fn Game.cross(edit self, road: Road, edit news: News) {
     toll = @fork().toll
     payers = seats_where(@traders, trader => trader.backed == :bridge)
     charge(edit @traders, payers, toll)
-    news.announce(:toll_paid(toll, payers))
+    @announce(:toll_paid(toll, payers), edit news)
   }
 
   @donkey.cross(road)
-  news.announce(:crossed(road))
-  news.announce(@weighing())
+  @announce(:crossed(road), edit news)
+  @announce(@weighing(), edit news)
   if @fork_index + 1 == @route.size { return @sell(edit news) }
 
   @fork_index += 1
@@ -386,5 +405,5 @@ fn Game.sell(edit self, edit news: News) {
   contenders = sales.filter(sale => not @traders[sale.seat].has_left)
   best = contenders.map(sale => sale.total).max()
   winners = contenders.filter(sale => sale.total == best).map(sale => sale.seat)
-  news.announce(:sold(sales, winners))
+  @announce(:sold(sales, winners), edit news)
 }

@@ -4,9 +4,14 @@ import cli
 import net
 import tasks
 import server/listener
+import ./game
 import ./inn { Shared }
+import ./news
 import ./talk
 import ./timer
+
+// No news gets round the claims on `Game.tell`.
+claim never uses news.News.add except [game.Game.tell]
 
 // A turn has to be well under the hour after which a silent connection is closed.
 type TurnSeconds = Int where 1 <= it <= 1200

@@ -46,21 +46,27 @@ pub type Event =
   | crossed(Road)
   | sold(List<Sale>, winners: List<Seat>)
 
-type Audience = everyone | only(Seat) | all_but(Seat)
+pub type Audience = everyone | only(Seat) | all_but(Seat)
+
+pub spec fn is_among(listener: Int, audience: Audience) -> Bool {
+  if audience is :only(seat) { return listener == seat }
+  not (audience is :all_but(seat) and listener == seat)
+}
 
 pub type News { items: List<(Audience, Event)> = [] }
 
 pub fn News.new() -> News { News {} }
 
-pub fn News.announce(edit self, take event: Event) { @items.push((:everyone, event)) }
+// Only `Game.tell` calls this, so that every event meets its claims.
+pub fn News.add(edit self, audience: Audience, take event: Event) {
+  claim @items == old @items + [(audience, event)]
 
-pub fn News.whisper(edit self, seat: Seat, take event: Event) { @items.push((:only(seat), event)) }
-
-pub fn News.tell_others(edit self, seat: Seat, take event: Event) {
-  @items.push((:all_but(seat), event))
+  @items.push((audience, event))
 }
 
 fn Audience.has(self, listener: Seat) -> Bool {
+  claim result == is_among(listener, self)
+
   match self {
     :everyone => true
     :only(seat) => seat == listener
@@ -69,5 +75,9 @@ fn Audience.has(self, listener: Seat) -> Bool {
 }
 
 pub fn News.heard_by(self, seat: Seat) -> List<Event> {
+  claim every event in result {
+    any item in @items { item.1 == event and is_among(seat, item.0) }
+  }
+
   @items.filter_map(((audience, event)) => if audience.has(seat) { event } else { none })
 }

@@ -169,3 +169,19 @@ spec fn after_move(game: Game, seat: Int, move: Move) -> Game {
   declared = if move is :declare(goods) { goods } else { trader.declared }
   Game { ..game, traders: game.traders.with_item_at(seat, Trader { ..trader, move, declared }) }
 }
+
+// What players are told
+
+// Any total weight in the event is the cargo plus its water, and any balk is deserved.
+spec fn weighs_true(game: Game, event: Event) -> Bool {
+  match event {
+    :weighed(pounds) => pounds == true_load(game.donkey)
+    :balked(road, load, limit) => {
+      game.phase == :balking(road)
+        and load == true_load(game.donkey)
+        and limit == game.route[game.fork_index].share(road) * game.traders.size
+        and load > limit
+    }
+    else => true
+  }
+}

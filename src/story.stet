@@ -1,12 +1,17 @@
 // Puts events into words. A line that asks for a move begins with "> ".
 import unicode
-import ./bag { Bag, Good, Goods, Wetness, bag_size }
+import ./bag { Bag, Good, Goods, Wetness, bag_size, true_weight }
 import ./donkey { Seat }
 import ./news { Event, Move, Opening, Sale, Standing, Suspect }
 import ./road { Fork, Road, fork_count }
 
 // `names` has one for each seat. The result may be several lines.
 pub fn tell(event: Event, names: [Text]) -> Text {
+  claim if event is :weighed(pounds) { result == "The scale says {pounds} lb." }
+  claim if event is :balked(_, load, _) {
+    result.starts_with("THE DONKEY BALKS! It carries {load} lb,")
+  }
+
   match event {
     :asked_to_pack => "{price_list()}\n> Pack {bag_size} items in secret, as in: {pack_example}"
     :asked_to_declare =>
@@ -54,7 +59,11 @@ fn items(goods: Goods) -> Text {
   if parts.is_empty() { "an empty bag" } else { parts.join(", ") }
 }
 
-fn contents(bag: Bag) -> Text { "{items(bag.goods)} ({bag.wetness.name}, {bag.weight()} lb)" }
+fn contents(bag: Bag) -> Text {
+  claim result.ends_with(", {true_weight(bag)} lb)")
+
+  "{items(bag.goods)} ({bag.wetness.name}, {bag.weight()} lb)"
+}
 
 fn name_list(seats: [Seat], names: [Text]) -> Text { seats.map(seat => names[seat]).join(", ") }
 
