@@ -90,6 +90,13 @@ pub spec fn true_weight(bag: Bag) -> Int {
   cargo + water
 }
 
+// Whether what was kept and what was thrown out add up to the whole bag.
+pub spec fn was_cut_from(whole: Bag, kept: Bag, thrown: Goods) -> Bool {
+  kept.wetness == whole.wetness and every good: Good {
+    kept.goods.count(good) + thrown.count(good) == whole.goods.count(good)
+  }
+}
+
 pub fn Bag.new(goods: Goods, wetness: Wetness = :dry) -> Bag { Bag { goods, wetness } }
 
 pub fn Bag.weight(self) -> Int {
@@ -138,9 +145,12 @@ pub fn Bag.jolt(edit self) { @goods.pots = less_a_quarter(@goods.pots) }
 pub fn Bag.cut_down(edit self, share: Size) -> Goods {
   claim true_weight(self) <= share
   claim if true_weight(old self) <= share { self == old self }
+  claim was_cut_from(old self, self, result)
 
   var thrown = Goods {}
   while @weight() > share {
+    invariant was_cut_from(old self, self, thrown)
+
     held = Good.all.filter(good => @goods.count(good) > 0)
     good = held.min_by(good => (-good.weight(@wetness), good.value(@wetness)))
       else panic("a bag that weighs something holds something")

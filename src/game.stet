@@ -2,7 +2,7 @@
 // Nothing here knows about names, words or time: a change only reports what happened, as News.
 part promises
 
-import ./bag { Bag, Goods, bag_size, true_weight }
+import ./bag { Bag, Goods, bag_size, true_weight, was_cut_from }
 import ./ballot { rightful_winner }
 import ./donkey { Donkey, Seat, carries_nothing_new, is_overloaded, true_load }
 import ./news { Audience, Event, Move, News, Opening, Sale, Standing, Suspect }
@@ -88,15 +88,16 @@ pub fn Game.new(spare_bags: [Goods], take route: List<Fork>, edit news: News) ->
   game
 }
 
-// All news goes out through here, and has to be true of the game at that moment.
+// All news goes out through here. It has to be true at that moment, and no secret to its audience.
 fn Game.tell(self, audience: Audience, take event: Event, edit news: News) {
   proved require weighs_true(self, event)
+  proved require is_public(self, event) or (audience is :only(seat) and is_own(self, seat, event))
 
   news.add(audience, event)
 }
 
 fn Game.announce(self, take event: Event, edit news: News) {
-  proved require weighs_true(self, event)
+  proved require weighs_true(self, event), is_public(self, event)
 
   @tell(:everyone, event, edit news)
 }
@@ -179,6 +180,7 @@ fn Game.awaited(self) -> List<Seat> { seats_where(@traders, trader => trader.is_
 // Everything that this trader may know of the game as it stands.
 pub fn Game.view(self, seat: Seat) -> List<Event> {
   claim every event in result { weighs_true(self, event) }
+  claim every event in result { is_public(self, event) or is_own(self, seat, event) }
   claim @phase is :packing or result.any(event => event is :weighed(_))
 
   var events = List<Event>()
@@ -279,7 +281,7 @@ fn Game.try_road(edit self, road: Road, edit news: News) {
 
 fn Game.balk_report(self, road: Road) -> List<Event> {
   proved require @phase == :balking(road)
-  claim every event in result { weighs_true(self, event) }
+  claim every event in result { weighs_true(self, event) and is_public(self, event) }
 
   [
     :balked(road, @donkey.load(), @fork().limit(road, @traders.size)),
@@ -293,6 +295,11 @@ fn Game.suspect(self, seat: Seat) -> Suspect {
 }
 
 fn Game.suspects(self) -> List<Suspect> {
+  claim result.size == unopened_count(@traders)
+  claim every suspect in result {
+    is_as_declared(self, suspect) and not @traders[suspect.seat].is_opened
+  }
+
   seats_where(@traders, trader => not trader.is_opened).map(seat => @suspect(seat))
 }
 

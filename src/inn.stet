@@ -125,6 +125,16 @@ fn Journey.move_for(self, seat: Seat, order: Order) -> Move {
 }
 
 pub fn Inn.play(edit self, edit tx: Tx, guest: GuestId, order: Order) {
+  // `declare truth` gives away only the mover's own goods, and is never a lie.
+  claim before Game.play(game, seat, move, _) {
+    if order is :declare_truth { move == :declare(game.donkey.bags[seat].goods) }
+  }
+
+  // Any other declaration is just what was typed.
+  claim before Game.play(_, _, move, _) {
+    if move is :declare(goods) { order is :declare_truth or order == :declare(goods) }
+  }
+
   place = @place_of(guest)
   edit journey = @caravans.at_to_edit(place.caravan).journey else fail Refusal.not_started
   seat = journey.member_seat(place.name)

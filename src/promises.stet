@@ -185,3 +185,87 @@ spec fn weighs_true(game: Game, event: Event) -> Bool {
     else => true
   }
 }
+
+spec fn is_as_declared(game: Game, suspect: Suspect) -> Bool {
+  suspect.seat < game.traders.size and match suspect.declared {
+    some(bag) => game.traders[suspect.seat].declared == bag.goods
+      and bag.wetness == game.donkey.bags[suspect.seat].wetness
+    none => game.traders[suspect.seat].declared is none
+  }
+}
+
+// Whether everyone may hear this. It has no `else`, so that each new kind of event is judged.
+spec fn is_public(game: Game, event: Event) -> Bool {
+  match event {
+    :own_bag(_) | :noted(_) => false
+
+    // These hold no goods and no votes.
+    :asked_to_pack | :asked_to_declare | :asked_for_road | :moved(_) | :timed_out(_) => true
+    :weighed(_) | :balked(_, _, _) | :fork_reached(_, _, _) | :toll_paid(_, _) | :crossed(_) => true
+
+    // These hold only what was declared.
+    :declared(seat, goods) => seat < game.traders.size and game.traders[seat].declared == goods
+    :standings(standings) => standings.size == game.traders.size
+      and every seat, trader in game.traders {
+        standings[seat].declared == trader.declared and standings[seat].purse == trader.purse
+      }
+    :asked_for_bag(suspects, _) => not suspects.is_empty() and every suspect in suspects {
+      is_as_declared(game, suspect) and not game.traders[suspect.seat].is_opened
+    }
+
+    // Votes come out once their turn is over, and a bag once it's opened or at the market.
+    :road_chosen(_, _) | :bag_chosen(_) => nobody_has_moved(game.traders)
+    :opened(Opening { suspect, bag, thrown, .. }) => {
+      is_as_declared(game, suspect)
+        and game.traders[suspect.seat].is_opened
+        and was_cut_from(bag, game.donkey.bags[suspect.seat], thrown)
+    }
+    :sold(_, _) => game.phase is :over
+  }
+}
+
+spec fn is_own(game: Game, seat: Seat, event: Event) -> Bool {
+  seat < game.traders.size and match event {
+    :own_bag(bag) => bag == game.donkey.bags[seat]
+    :noted(move) => game.traders[seat].move == move
+    else => false
+  }
+}
+
+// The two games differ at most in the others' goods and secret moves, with the same total weight.
+spec fn differ_only_in_secrets(a: Game, b: Game, seat: Seat) -> Bool {
+  (a.phase, a.fork_index, a.traders.size) == (b.phase, b.fork_index, b.traders.size)
+    and a.route == b.route
+    and (a.phase is :packing or true_load(a.donkey) == true_load(b.donkey))
+    and seat < a.traders.size
+    and a.traders[seat] == b.traders[seat]
+    and a.donkey.bags[seat] == b.donkey.bags[seat]
+    and every other, trader in a.traders {
+      b.traders[other] == Trader { ..trader, move: b.traders[other].move }
+        and (b.traders[other].move is none) == (trader.move is none)
+        and b.donkey.bags[other].wetness == a.donkey.bags[other].wetness
+    }
+}
+
+// Nothing in a look depends on the others' secrets, not even its order or its length.
+pub proof fn a_look_gives_nothing_away(a: Game, b: Game, seat: Seat) {
+  require differ_only_in_secrets(a, b, seat)
+  claim a.view(seat) == b.view(seat)
+
+  prove every other in 0..a.traders.size {
+    a.traders[other].standing() == b.traders[other].standing()
+  }
+
+  prove a.traders.map(trader => trader.standing()) == b.traders.map(trader => trader.standing())
+  prove every other in 0..a.traders.size { a.suspect(other) == b.suspect(other) }
+
+  filter_same(
+    range_list(0, a.traders.size),
+    other => not a.traders[other].is_opened,
+    other => not b.traders[other].is_opened,
+  )
+  prove seats_where(a.traders, trader => not trader.is_opened)
+    == seats_where(b.traders, trader => not trader.is_opened)
+  prove a.suspects() == b.suspects()
+  prove if a.phase is :balking(road) { a.balk_report(road) == b.balk_report(road) }
+}
