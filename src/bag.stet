@@ -90,6 +90,18 @@ pub spec fn true_weight(bag: Bag) -> Int {
   cargo + water
 }
 
+// The same for what the market owes.
+pub spec fn true_price(bag: Bag) -> Int {
+  goods = bag.goods
+  wool_price = match bag.wetness {
+    :dry => 8
+    :damp => 6
+    :soaked => 4
+  }
+
+  12 * goods.salt + 7 * goods.sponges + wool_price * goods.wool + 8 * goods.pots
+}
+
 // Whether what was kept and what was thrown out add up to the whole bag.
 pub spec fn was_cut_from(whole: Bag, kept: Bag, thrown: Goods) -> Bool {
   kept.wetness == whole.wetness and every good: Good {
@@ -107,13 +119,7 @@ pub fn Bag.weight(self) -> Int {
 
 // What the market pays.
 pub fn Bag.value(self) -> Int {
-  spec wool_price = match @wetness {
-    :dry => 8
-    :damp => 6
-    :soaked => 4
-  }
-
-  claim result == 12 * @goods.salt + 7 * @goods.sponges + wool_price * @goods.wool + 8 * @goods.pots
+  claim result == true_price(self)
 
   @goods.total(good => good.value(@wetness))
 }

@@ -2,7 +2,7 @@
 // Nothing here knows about names, words or time: a change only reports what happened, as News.
 part promises
 
-import ./bag { Bag, Goods, bag_size, true_weight, was_cut_from }
+import ./bag { Bag, Goods, bag_size, true_price, true_weight, was_cut_from }
 import ./ballot { rightful_winner }
 import ./donkey { Donkey, Seat, carries_nothing_new, is_overloaded, true_load }
 import ./news { Audience, Event, Move, News, Opening, Sale, Standing, Suspect }
@@ -44,6 +44,7 @@ pub type Game {
 
   // The donkey balks only when it's over the limit for the road ahead.
   claim if @phase is :balking(road) { is_overloaded(@donkey, @route[@fork_index], road) }
+  claim if @phase is :balking(road) { road == chosen_road(self) }
 
   // During a balk the opened bags are light enough, so there's always an unopened one to vote for.
   // Only those have votes.
@@ -90,14 +91,14 @@ pub fn Game.new(spare_bags: [Goods], take route: List<Fork>, edit news: News) ->
 
 // All news goes out through here. It has to be true at that moment, and no secret to its audience.
 fn Game.tell(self, audience: Audience, take event: Event, edit news: News) {
-  proved require weighs_true(self, event)
+  proved require is_accurate(self, event)
   proved require is_public(self, event) or (audience is :only(seat) and is_own(self, seat, event))
 
   news.add(audience, event)
 }
 
 fn Game.announce(self, take event: Event, edit news: News) {
-  proved require weighs_true(self, event), is_public(self, event)
+  proved require is_accurate(self, event), is_public(self, event)
 
   @tell(:everyone, event, edit news)
 }
@@ -179,7 +180,7 @@ fn Game.awaited(self) -> List<Seat> { seats_where(@traders, trader => trader.is_
 
 // Everything that this trader may know of the game as it stands.
 pub fn Game.view(self, seat: Seat) -> List<Event> {
-  claim every event in result { weighs_true(self, event) }
+  claim every event in result { is_accurate(self, event) }
   claim every event in result { is_public(self, event) or is_own(self, seat, event) }
   claim @phase is :packing or result.any(event => event is :weighed(_))
 
@@ -263,7 +264,7 @@ fn Game.choose_road(edit self, moves: [Move?], edit news: News) {
 }
 
 fn Game.try_road(edit self, road: Road, edit news: News) {
-  proved require @phase is :choosing, nobody_has_moved(@traders)
+  proved require @phase is :choosing, nobody_has_moved(@traders), road == chosen_road(self)
   proved require opened_are_light(@traders, @donkey, @route[@fork_index].share(road))
   claim turns_left(self) <= unopened_count(old @traders) + turns_beyond_fork(old self)
   claim if has_crossed(old self, self) {
@@ -281,7 +282,7 @@ fn Game.try_road(edit self, road: Road, edit news: News) {
 
 fn Game.balk_report(self, road: Road) -> List<Event> {
   proved require @phase == :balking(road)
-  claim every event in result { weighs_true(self, event) and is_public(self, event) }
+  claim every event in result { is_accurate(self, event) and is_public(self, event) }
 
   [
     :balked(road, @donkey.load(), @fork().limit(road, @traders.size)),
@@ -380,10 +381,12 @@ fn Game.open(edit self, seat: Seat, road: Road, moves: [Move?], edit news: News)
 }
 
 fn Game.cross(edit self, road: Road, edit news: News) {
-  proved require @phase is :choosing
+  proved require @phase is :choosing, road == chosen_road(self)
   proved require not is_overloaded(@donkey, @route[@fork_index], road)
   claim turns_left(self) == turns_beyond_fork(old self)
   claim has_crossed(old self, self) and pays_tolls(old self, road, self)
+  claim before Donkey.cross(_, taken) { taken == road }
+  claim Donkey.cross.calls.size == 1
 
   if road is :bridge {
     toll = @fork().toll

@@ -4,6 +4,7 @@ import cli
 import net
 import tasks
 import server/listener
+import ./donkey
 import ./game
 import ./inn { Shared }
 import ./news
@@ -12,6 +13,9 @@ import ./timer
 
 // No news gets round the claims on `Game.tell`.
 claim never uses news.News.add except [game.Game.tell]
+
+// Nor does the donkey get round the claims on `Game.cross`.
+claim never uses donkey.Donkey.cross except [game.Game.cross]
 
 // A turn has to be well under the hour after which a silent connection is closed.
 type TurnSeconds = Int where 1 <= it <= 1200

@@ -76,6 +76,10 @@ spec fn bag_votes(moves: [Move?]) -> [Seat?] {
   moves.map(move => if move is some(:open(seat)) { seat } else { none })
 }
 
+spec fn chosen_road(game: Game) -> Road {
+  rightful_winner(game.traders.map(trader => trader.backed), driver_of(game)) else :ford
+}
+
 spec fn has_told_truth(game: Game, seat: Int) -> Bool {
   require 0 <= seat < game.traders.size
 
@@ -172,8 +176,9 @@ spec fn after_move(game: Game, seat: Int, move: Move) -> Game {
 
 // What players are told
 
-// Any total weight in the event is the cargo plus its water, and any balk is deserved.
-spec fn weighs_true(game: Game, event: Event) -> Bool {
+// Any total weight in the event is the cargo plus its water, and any balk is deserved. The market
+// pays each seat for its own bag, and the winners are the richest of those who stayed.
+spec fn is_accurate(game: Game, event: Event) -> Bool {
   match event {
     :weighed(pounds) => pounds == true_load(game.donkey)
     :balked(road, load, limit) => {
@@ -182,7 +187,20 @@ spec fn weighs_true(game: Game, event: Event) -> Bool {
         and limit == game.route[game.fork_index].share(road) * game.traders.size
         and load > limit
     }
+    :sold(sales, winners) => sales.size == game.traders.size and every seat, sale in sales {
+      (sale.seat, sale.bag, sale.purse) == (seat, game.donkey.bags[seat], game.traders[seat].purse)
+        and sale.total == true_price(sale.bag) + sale.purse
+        and winners.has(seat) == is_winner(game.traders, sales, seat)
+    }
     else => true
+  }
+}
+
+spec fn is_winner(traders: [Trader], sales: [Sale], seat: Int) -> Bool {
+  require 0 <= seat < sales.size == traders.size
+
+  not traders[seat].has_left and every other, trader in traders {
+    trader.has_left or sales[other].total <= sales[seat].total
   }
 }
 
