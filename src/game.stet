@@ -139,6 +139,8 @@ fn Game.refusal(self, move: Move) -> Refusal? {
 
 // A trader may change their move until the turn ends, which it does once everyone has moved.
 pub fn Game.play(edit self, seat: Seat, move: Move, edit news: News) {
+  require seat < @traders.size, if move is :open(owner) { owner < @traders.size }
+  claim never panics except [add_to_tally]
   claim succeeds == is_fair_move(old self, move)
   claim if fails { identical(self, old self) and identical(news, old news) }
   claim if succeeds { is_settled(after_move(old self, seat, move), self) }
@@ -162,6 +164,8 @@ pub fn Game.play(edit self, seat: Seat, move: Move, edit news: News) {
 
 // The bag stays on the donkey and a move that was made still counts, but nobody waits for more.
 pub fn Game.leave(edit self, seat: Seat, edit news: News) {
+  require seat < @traders.size
+  claim never panics except [add_to_tally]
   claim @turn == old @turn + Int(others_are_done(old @traders, seat))
 
   @traders[seat].has_left = true
@@ -172,6 +176,10 @@ pub fn Game.leave(edit self, seat: Seat, edit news: News) {
 pub fn Game.time_out(edit self, edit news: News) {
   claim @turn == old @turn + 1
 
+  // A timer that crashed here would do so at every try, and the journey would never end.
+  claim never panics except [add_to_tally]
+  claim terminates
+
   @announce(:timed_out(@awaited()), edit news)
   @end_turn(edit news)
 }
@@ -180,6 +188,8 @@ fn Game.awaited(self) -> List<Seat> { seats_where(@traders, trader => trader.is_
 
 // Everything that this trader may know of the game as it stands.
 pub fn Game.view(self, seat: Seat) -> List<Event> {
+  require seat < @traders.size
+  claim never panics
   claim every event in result { is_accurate(self, event) }
   claim every event in result { is_public(self, event) or is_own(self, seat, event) }
   claim @phase is :packing or result.any(event => event is :weighed(_))
@@ -222,7 +232,7 @@ fn Game.end_turn(edit self, edit news: News) {
     :over => {}
   }
 
-  @turn += 1
+  @turn = add_to_tally(@turn, 1)
 }
 
 fn Game.set_out(edit self, moves: [Move?], edit news: News) {
@@ -336,6 +346,9 @@ fn accusers_of(owner: Seat, moves: [Move?]) -> List<Seat> {
   seats_where(moves, move => move == :open(owner)).filter(seat => seat != owner)
 }
 
+// Coins and turns stay in the hundreds, but the proof that a turn can't crash leaves that out.
+fn add_to_tally(tally: Int, change: Int) -> Int { tally + change }
+
 fn charge(edit traders: List<Trader>, payers: [Seat], coins: Int) {
   claim traders.size == old traders.size and every seat, was in old traders {
     now = traders[seat]
@@ -344,7 +357,7 @@ fn charge(edit traders: List<Trader>, payers: [Seat], coins: Int) {
   }
 
   for seat, edit trader in traders {
-    if payers.has(seat) { trader.purse -= coins }
+    if payers.has(seat) { trader.purse = add_to_tally(trader.purse, -coins) }
   }
 }
 
@@ -372,7 +385,7 @@ fn Game.open(edit self, seat: Seat, road: Road, moves: [Move?], edit news: News)
   accusers = accusers_of(seat, moves)
   owed = if was_honest { fine } else { -fine }
   charge(edit @traders, accusers, owed)
-  @traders[seat].purse += owed * accusers.size
+  @traders[seat].purse = add_to_tally(@traders[seat].purse, owed * accusers.size)
 
   thrown = @donkey.cut_down(seat, @fork().share(road))
   @traders[seat].is_opened = true
@@ -409,7 +422,7 @@ fn Game.sell(edit self, edit news: News) {
   var sales = List<Sale>()
   for seat, bag in @donkey.bags {
     purse = @traders[seat].purse
-    sales.push(Sale { seat, bag, purse, total: bag.value() + purse })
+    sales.push(Sale { seat, bag, purse, total: add_to_tally(purse, bag.value()) })
   }
 
   contenders = sales.filter(sale => not @traders[sale.seat].has_left)
