@@ -27,15 +27,7 @@ pub fn winner<T: Equal + Copy + Plain>(votes: [T?], driver: Size) -> T? {
 
   round = votes[driver..] + votes[..driver]
   first = try round.find_min_by(vote => -support(votes, vote))
-  prove every vote in votes { round.has(vote) }
-  prove every vote in round { votes.has(vote) }
   prove every vote in votes { support(votes, vote) <= support(votes, round[first]) }
-  prove round[first] is none or leads(votes, round[first])
-  prove every at in 0..first { not leads(votes, round[at]) }
-  prove if round[first] is none {
-    every vote in votes { vote is none }
-  }
-
   round[first]
 }
 

@@ -285,6 +285,7 @@ fn Game.try_road(edit self, road: Road, edit news: News) {
 
   if not @donkey.balks(@fork(), road) { return @cross(road, edit news) }
 
+  // If every bag were within its share, the load would be within the limit.
   proof an_overload_has_an_unopened_bag(@traders, @donkey, @route[@fork_index].share(road))
   @phase = :balking(road)
   for event in @balk_report(road) { @announce(event, edit news) }
