@@ -333,6 +333,11 @@ fn Game.choose_bag(edit self, road: Road, moves: [Move?], edit news: News) {
 
   votes = moves.map(move => if move is some(:open(seat)) { seat } else { none })
   seat = ballot.winner(votes, @driver()) else @first_unopened()
+  prove votes == bag_votes(moves)
+  prove if rightful_winner(bag_votes(moves), driver_of(self)) is none {
+    every other in 0..moves.size { fines(moves, seat, has_told_truth(self, seat), other) == 0 }
+  }
+
   @announce(:bag_chosen(votes), edit news)
   @phase = :choosing  // This balk is over, though the donkey may balk again.
   @open(seat, road, moves, edit news)
@@ -396,6 +401,7 @@ fn Game.open(edit self, seat: Seat, road: Road, moves: [Move?], edit news: News)
 
 fn Game.cross(edit self, road: Road, edit news: News) {
   proved require @phase is :choosing, road == chosen_road(self)
+  proved require nobody_has_moved(@traders)
   proved require not is_overloaded(@donkey, @route[@fork_index], road)
   claim turns_left(self) == turns_beyond_fork(old self)
   claim has_crossed(old self, self) and pays_tolls(old self, road, self)

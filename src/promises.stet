@@ -116,6 +116,7 @@ spec fn has_crossed(was: Game, now: Game) -> Bool {
 spec fn pays_tolls(was: Game, road: Road, now: Game) -> Bool {
   now.traders.size == was.traders.size and every seat, trader in was.traders {
     now.traders[seat].purse == trader.purse - toll_due(was, road, trader.backed)
+      and now.traders[seat].is_opened == trader.is_opened
   }
 }
 
@@ -135,9 +136,19 @@ spec fn faces_road(was: Game, road: Road, now: Game, seat: Int, vote: Road?, gai
   }
 }
 
+// No bag is newly marked as opened, except by the vote at a balk, or for want of any vote there.
+spec fn opens_only_by_vote(was: Game, moves: [Move?], now: Game) -> Bool {
+  moves.size == was.traders.size == now.traders.size and every seat, trader in was.traders {
+    if now.traders[seat].is_opened and not trader.is_opened {
+      was.phase is :balking(_)
+        and (rightful_winner(bag_votes(moves), driver_of(was)) else seat) == seat
+    }
+  }
+}
+
 // What a turn with these moves does to each trader.
 spec fn is_outcome(was: Game, moves: [Move?], now: Game) -> Bool {
-  moves.size == was.traders.size == now.traders.size and every seat, trader in was.traders {
+  opens_only_by_vote(was, moves, now) and every seat, trader in was.traders {
     match was.phase {
       :packing | :over => now.traders[seat].purse == trader.purse
       :declaring =>
@@ -219,7 +230,7 @@ spec fn is_public(game: Game, event: Event) -> Bool {
 
     // These hold no goods and no votes.
     :asked_to_pack | :asked_to_declare | :asked_for_road | :moved(_) | :timed_out(_) => true
-    :weighed(_) | :balked(_, _, _) | :fork_reached(_, _, _) | :toll_paid(_, _) | :crossed(_) => true
+    :weighed(_) | :balked(_, _, _) | :fork_reached(_, _, _) | :crossed(_) => true
 
     // These hold only what was declared.
     :declared(seat, goods) => seat < game.traders.size and game.traders[seat].declared == goods
@@ -232,7 +243,7 @@ spec fn is_public(game: Game, event: Event) -> Bool {
     }
 
     // Votes come out once their turn is over, and a bag once it's opened or at the market.
-    :road_chosen(_, _) | :bag_chosen(_) => nobody_has_moved(game.traders)
+    :road_chosen(_, _) | :bag_chosen(_) | :toll_paid(_, _) => nobody_has_moved(game.traders)
     :opened(Opening { suspect, bag, thrown, .. }) => {
       is_as_declared(game, suspect)
         and game.traders[suspect.seat].is_opened
