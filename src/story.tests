@@ -58,3 +58,46 @@ test "the market lists the richest first" {
     "The winner: bob.",
   ]
 }
+
+test "a wet bag is shown at its wet weight and price" {
+  expect tell(:own_bag(Bag(woolly.goods, :damp)), names)
+    == "Your bag: 2 sponges, 4 wool (damp, 18 lb), worth 38 coins."
+
+  sale = Sale { seat: 0, bag: Bag(woolly.goods, :soaked), purse: -1, total: 29 }
+  expect tell(:sold([sale, Sale { ..sale, seat: 2 }], [0, 2]), names).lines()[3..] == [
+    "  ann     30    -1     29     2 sponges, 4 wool (soaked, 26 lb)",
+    "  cy      30    -1     29     2 sponges, 4 wool (soaked, 26 lb)",
+    "Sharing the win: ann, cy.",
+  ]
+}
+
+test "a balk gives the load, the limit, the share and the bags to choose from" {
+  expect tell(:balked(:climb, 61, 56), names)
+    == "THE DONKEY BALKS! It carries 61 lb, and the limit for the climb is 56 lb."
+
+  suspects = [Suspect { seat: 1, declared: salty }, Suspect { seat: 3, declared: none }]
+  expect tell(:asked_for_bag(suspects, 14), names).lines() == [
+    "  bob  declared 5 salt, 1 pot (dry, 23 lb)",
+    "  di   made no declaration",
+    "> Vote for a bag to open and cut down to 14 lb: open NAME",
+  ]
+
+  expect tell(:noted(:open(3)), names) == "You vote to open di's bag."
+}
+
+test "a toll names its price and its payers" {
+  expect tell(:toll_paid(1, [2]), names) == "The keeper takes 1 coin from cy."
+  expect tell(:toll_paid(3, [0, 3]), names) == "The keeper takes 3 coins from each of ann, di."
+}
+
+test "the standings show debts, and who is still awaited" {
+  thinking = Standing { purse: -3, declared: none, is_awaited: true, has_left: false }
+  decided = Standing { ..thinking, purse: 4, declared: salty.goods, is_awaited: false }
+  gone = Standing { ..thinking, purse: 0, is_awaited: false, has_left: true }
+  expect tell(:standings([thinking, decided, gone]), names).lines() == [
+    "  trader  purse  turn      declared",
+    "  ann     -3     thinking  -",
+    "  bob     4      decided   5 salt, 1 pot",
+    "  cy      0      gone      -",
+  ]
+}
