@@ -121,6 +121,21 @@ test "each guest is sent just what the referee says, in every turn and by look" 
   expect party.game() is none
 }
 
+test "a time-out that comes after the last move doesn't cut the next turn short" {
+  var rng = random.new(1), tx = Tx.for_test()
+  var party = set_out([Goods { wool: 6 }; 4], road.draw_route(edit rng), 1)
+  _ = tasks.sleep(turn_time)
+  expect party.inn.overdue_caravans() == ["well"]
+
+  for seat in 0..4 { expect party.order(seat, :pack(Goods { pots: 6 })) }
+  party.inn.time_out(edit tx, "well")
+  expect party.game()?.phase == :declaring
+
+  for seat in 0..4 { party.leave(seat) }
+  party.inn.time_out(edit tx, "well")
+  expect not party.inn.caravans.has("well")
+}
+
 // Plays a journey in which two traders hide their bags, and returns all that the others are sent
 // until one of those bags is opened or sold. If `is_swapped`, the two have each other's goods,
 // which no road lets the scale tell apart, and they try out other votes before their real ones.
