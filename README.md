@@ -53,26 +53,52 @@ print on ties, silence and leaving.
 
 ## How sure we are
 
+The proofs are about one game and the events that it reports, whether as news or for `look`. They
+stop where the inn matches a connection to its seat, and sends each event as a line of text.
+
 **Proved,** for every game:
-- The scale's reading is exactly the cargo plus the water that it holds, by the table above.
-- Once the bags are packed, no bag ever gains salt, or anything else.
-- The donkey balks only when its load is over the chosen road's limit, and never sets out on a road
-  while it's over that limit.
-- Cutting a bag down leaves it within its share, and takes nothing from one that already was.
-- A bag's price at market is the table's price for what's in it.
+- **Weight.** Every reading of the scale, and the load given at a balk, is exactly the cargo plus the
+  water that it holds at that moment, by the table above. Those two lines print that number. Once
+  the bags are packed, `look` always has a reading.
+- **Salt.** Once the bags are packed, no bag ever gains salt, or anything else.
+- **Balks.** The donkey balks only when its load is over the chosen road's limit, and never sets out
+  on a road while it's over that limit. At a balk there's always an unopened bag to vote for, and no
+  other kind can be opened. Cutting a bag down leaves it within its share, and takes nothing from
+  one that already was.
+- **Votes.** The road, and the bag if anyone voted for one, is the one with the most votes. A tie
+  goes to the driver's choice, or to the next trader's who backed one of the tied.
+- **Secrets.** No event shows a bag to anyone but its owner, except as it's opened at a balk or sold.
+  None shows a trader's packing or vote to another during its turn. What `look` reports doesn't
+  depend at all on the others' goods or secret moves, beyond the total weight and who has moved.
+  `declare truth` declares the goods of the seat that plays it, and any other declaration is the
+  one that was given.
+- **Coins.** A purse starts at 0, and changes by exactly its owner's tolls and fines. A true
+  declaration never costs its owner a fine. The market's total is the purse plus the table's price
+  for what's in the bag, and the winners are the richest of those who stayed.
+- **The end.** A journey takes at most 25 turns with four traders, or 37 with seven. A move is
+  accepted exactly when it's of the kind that's wanted, with six items in a pack and no vote for an
+  opened bag. A turn ends when everyone has moved or left, or when the game is told that time is up.
 
 **Only tested:**
-- What each road does to a bag, which items are thrown out, the counting of votes, tolls, fines and
-  final totals, that each new weight is announced, and that every game ends. Random games check
-  these against a referee in the tests that shares no logic with the game, and examples cover ties.
-- That bags and votes stay secret.
-- The wording of what's sent, parsing, joining, leaving, time limits and players who act at once.
+- What each road does to a bag, that a bag starts as it was packed, which items are thrown out,
+  which bag is opened if nobody votes, and that a declaration lapses at the next fork.
+- That no news is left out, such as a new weight, and the details that aren't listed above, such as
+  who is said to have paid. Random games check all that each seat hears and sees, after every step,
+  against a referee in the tests that shares no logic with the game.
+- That each line reaches the right player, and that the timer ends a late turn. Random journeys
+  through the inn check every line that each guest is sent against the same referee.
+- That the news gives nothing away indirectly, as by its order. Journeys are played twice, with two
+  traders' bags swapped, and everyone else must be sent the same lines until one is opened or sold.
+- The rest of the wording, parsing, joining, leaving and players who act at once.
 
-The proofs don't rule out a crash. Indexes and sums are checked at run time, and a failure there
-undoes that one change and leaves the server running.
+**Checked at run time:** A move, a departure, a time-out or a look is proved not to crash the game,
+given seats that exist and purses and turns that fit in 64 bits. Those two conditions are checked as
+it runs, and so are the indexes and sums outside the game. A failure there undoes that one change
+and leaves the server running.
 
 ## The code
 
 In src/, `bag`, `road`, `donkey`, `ballot` and `game` are the rules, which report what happens as
 `news`. `story` and `help` put that into words, and `command` reads what players type. `inn` keeps
 the caravans, `mail` their unsent lines, `timer` ends late turns, and `talk` serves a connection.
+`promises` has the terms that the game's claims use, and referee.tests has the referee.
