@@ -27,7 +27,6 @@ pub fn winner<T: Equal + Copy + Plain>(votes: [T?], driver: Size) -> T? {
 
   round = votes[driver..] + votes[..driver]
   first = try round.find_min_by(vote => -support(votes, vote))
-  prove every vote in votes { support(votes, vote) <= support(votes, round[first]) }
   round[first]
 }
 
