@@ -57,9 +57,9 @@ The proofs are about one game and the events that it reports, whether as news or
 stop where the inn matches a connection to its seat, and sends each event as a line of text.
 
 **Proved,** for every game:
-- **Weight.** Every reading of the scale, and the load given at a balk, is exactly the cargo plus the
-  water that it holds at that moment, by the table above. Those two lines print that number. Once
-  the bags are packed, `look` always has a reading.
+- **Weight.** Every reading of the scale, and the load given at a balk, is exactly the cargo plus
+  the water that it holds at that moment, by the table above. Those two lines print that number.
+  Once the bags are packed, `look` always has a reading.
 - **Salt.** Once the bags are packed, no bag ever gains salt, or anything else.
 - **Balks.** The donkey balks only when its load is over the chosen road's limit, and never sets out
   on a road while it's over that limit. At a balk there's always an unopened bag to vote for, and no
@@ -67,15 +67,15 @@ stop where the inn matches a connection to its seat, and sends each event as a l
   one that already was.
 - **Votes.** The road, and the bag if anyone voted for one, is the one with the most votes. A tie
   goes to the driver's choice, or to the next trader's who backed one of the tied.
-- **Secrets.** No event shows a bag to anyone but its owner, except as it's opened at a balk or sold.
-  None shows a trader's packing or vote to another during its turn. What `look` reports doesn't
-  depend at all on the others' goods or secret moves, beyond the total weight and who has moved.
-  `declare truth` declares the goods of the seat that plays it, and any other declaration is the
-  one that was given.
+- **Secrets.** No event shows a bag to anyone but its owner, except as it's opened at a balk or
+  sold. None shows a trader's packing or vote to another during its turn. What `look` reports
+  doesn't depend at all on the others' goods or secret moves, beyond the total weight and who has
+  moved. `declare truth` declares the goods of the seat that plays it, and any other declaration is
+  the one that was given.
 - **Coins.** A purse starts at 0, and changes by exactly its owner's tolls and fines. A true
   declaration never costs its owner a fine. The market's total is the purse plus the table's price
   for what's in the bag, and the winners are the richest of those who stayed.
-- **The end.** A journey takes at most 25 turns with four traders, or 37 with seven. A move is
+- **The end.** Four forks take at most 25 turns with four traders, or 37 with seven. A move is
   accepted exactly when it's of the kind that's wanted, with six items in a pack and no vote for an
   opened bag. A turn ends when everyone has moved or left, or when the game is told that time is up.
 
