@@ -280,3 +280,32 @@ test "a flood of talk is slowed down, and doesn't cut off a slow listener" with 
     expect send("bob", "say hush").contains("bob says: hush\n")
   })
 }
+
+test "a player whose lines are being slowed still hears the others" with scenarios {
+  with_server(() => {
+    gather(["ann", "bob"])
+    _ = exchange("ann", "say me\n".repeat(200))
+    _ = send("bob", "say hush")
+    expect receive("ann").contains("bob says: hush\n")
+  })
+}
+
+test "a player partway through an overlong line still hears the others" with scenarios {
+  with_server(() => {
+    gather(["ann", "bob"])
+    _ = exchange("ann", "say {"a".repeat(600)}")
+    _ = send("bob", "say hush")
+    expect receive("ann") == "bob says: hush\n"
+    expect send("ann", " quit") == "! That line is over 500 bytes long.\n"
+  })
+}
+
+test "a turn doesn't wait for a player who hung up with lines still to be taken" with scenarios {
+  with_server(() => {
+    start_journey()
+    _ = exchange("di", "\n".repeat(5000))
+    close("di")
+    expect receive("ann") == "di has left.\n"
+    expect all_send(four[..3], "pack 6 wool").contains("=== Fork 1")
+  })
+}
