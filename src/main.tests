@@ -309,3 +309,38 @@ test "a turn doesn't wait for a player who hung up with lines still to be taken"
     expect all_send(four[..3], "pack 6 wool").contains("=== Fork 1")
   })
 }
+
+type Repeats = Int where 0 <= it <= 200
+
+// Something that a player might paste, which isn't a move.
+type Clutter = blanks(Repeats) | talk(Repeats) | typos(Repeats) | unfinished(Repeats)
+
+fn Clutter.pasted(self) -> Text {
+  match self {
+    :blanks(count) => "\n".repeat(count)
+    :talk(count) => "say me\r\n".repeat(count)
+    :typos(count) => "dance\n".repeat(count)
+    :unfinished(count) => "on and on ".repeat(count)
+  }
+}
+
+test "whatever a player has pasted, news reaches them at once, and so does the end" (
+  paste: [Clutter; 4],
+  hangs_up: Bool,
+) with scenarios {
+  with_server(() => {
+    gather(four)
+    _ = exchange("di", paste.map(clutter => clutter.pasted()).join(""))
+    _ = send("ann", "start")
+    expect receive("di").contains("> Pack 6 items")
+
+    if hangs_up {
+      close("di")
+      expect receive("ann").ends_with("di has left.\n")
+    } else {
+      send_sigterm()
+      wait(200ms)
+      expect receive("di").ends_with("The server is shutting down. Goodbye.\n")
+    }
+  })
+}
