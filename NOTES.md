@@ -37,5 +37,6 @@
   who knows a caravan's name can join it. The default caravan is `well`.
 - Names are 1 to 16 ASCII letters or digits, are shown in lower case, and are unique in a caravan.
 - A line is at most 500 bytes, and speech can't hold control characters. After a burst of 60 lines,
-  a player's lines are taken at five a second.
+  a player's lines are taken at five a second. News still reaches them at once, and any lines that
+  are being held back are dropped if they hang up.
 - A connection is closed after an hour of silence, or once 64 KB is waiting to be sent to it.

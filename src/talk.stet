@@ -35,35 +35,62 @@ fn tell(guest: GuestId, text: Str) {
   shared_state.change(Shared, (inn, tx) => inn.mail.tell(edit tx, guest, text))
 }
 
+// How far a connection has got with reading its guest's lines.
+type Reader {
+  allowance: Bucket,
+  is_overlong: Bool = false,  // The start of this line has been dropped.
+}
+
 pub fn handle_connection(edit connection: listener.Connection) {
   guest = Guest { id: shared_state.change(Shared, (inn, _) => inn.mail.add_guest()) }
   tell(guest.id, help.welcome)
-  var allowance = Bucket.full(pace, Clock.monotonic())
+  var reader = Reader { allowance: Bucket.full(pace, Clock.monotonic()) }
   loop {
     outbox = shared_state.change(Shared, (inn, _) => inn.mail.take_outbox(guest.id))
     connection.send(outbox.text)
     if outbox.is_last { return }
 
     connection.mark_idle()  // A shutdown doesn't wait for a connection that is between lines.
-    line = next_line(edit connection, guest.id) else continue
-    while allowance.try_take(pace, Clock.monotonic()) is :wait(delay) {
-      if tasks.sleep(delay) is not :woke { fail listener.EndReason.draining }
-    }
-
+    line = reader.next_line(edit connection, guest.id) else continue
     obey(guest.id, line)
   }
 }
 
-// Returns none if there's something to send first.
-fn next_line(edit connection: listener.Connection, guest: GuestId) -> List<u8>? {
-  connection.read_line_or(
+fn has_mail(guest: GuestId) -> Bool { shared_state.read(Shared, inn => inn.mail.has_lines(guest)) }
+
+// Returns none if there's no line to obey yet. Mail or a hang-up has to end every wait in here.
+fn Reader.next_line(edit self, edit connection: listener.Connection, guest: GuestId) -> List<u8>? {
+  now = Clock.monotonic()
+  if @allowance.remaining(pace, now) == 0 {
+    pause(edit connection, guest, @allowance.time_until_refill(pace, now))
+    return none
+  }
+
+  arrived = connection.read_line_or(
     max_line_size,
     mail.notify_for(guest),
-    () => shared_state.read(Shared, inn => inn.mail.has_lines(guest)),
+    () => has_mail(guest),
   ) catch :too_long {
-    connection.skip_line()
-    tell(guest, "! That line is over {max_line_size} bytes long.")
+    connection.skip(max_line_size)
+    @is_overlong = true
     none
+  }
+
+  line = try arrived
+  _ = @allowance.try_take(pace, Clock.monotonic())
+  if not @is_overlong { return line }
+
+  @is_overlong = false
+  tell(guest, "! That line is over {max_line_size} bytes long.")
+  none
+}
+
+// If the connection ends here, the lines that were waiting are dropped.
+fn pause(edit connection: listener.Connection, guest: GuestId, delay: Duration) {
+  connection.flush()
+  if listener.is_draining() { fail listener.EndReason.draining }
+  if connection.wait_for(mail.notify_for(guest), delay, () => has_mail(guest)) is :peer_closed {
+    fail listener.EndReason.closed
   }
 }
 
