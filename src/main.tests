@@ -344,3 +344,14 @@ test "whatever a player has pasted, news reaches them at once, and so does the e
     }
   })
 }
+
+test "one endless line is taken no faster than a flood of full ones" with scenarios {
+  with_server(() => {
+    gather(["ann"])
+    expect send("ann", "a".repeat(110 * 500)) == ""
+    wait(9s)
+    expect receive("ann") == ""
+    wait(1s)
+    expect receive("ann") == "! That line is over 500 bytes long.\n"
+  })
+}
