@@ -1,7 +1,7 @@
 // These tests run the real main on a simulated network and clock, so a wait takes no time and a
 // race can be repeated.
 import tasks
-import server/scenarios { checkpoint, close, send_sigterm, wait, write_bytes }
+import server/scenarios { checkpoint, close, send_sigterm, wait, write_bytes, write_bytes_until }
 
 fn with_server(scenario: fn()) {
   scenarios.run(main, settings: ["--listen", "127.0.0.1:8090"], scenario)
@@ -353,5 +353,24 @@ test "one endless line is taken no faster than a flood of full ones" with scenar
     expect receive("ann") == ""
     wait(1s)
     expect receive("ann") == "! That line is over 500 bytes long.\n"
+  })
+}
+
+type LineSize = Int where 0 <= it <= 3000
+
+test "whatever their sizes, lines are taken at five a second, and 500 bytes at a time" (
+  sizes: [LineSize; 4],
+) with scenarios {
+  with_server(() => {
+    gather(["ann"])
+    wait(1s)
+    since = checkpoint()
+    flood = sizes.map(size => "{" ".repeat(size)}\n").join("").repeat(16)
+    reply = write_bytes_until("ann", flood + "quit\n", 2m, reply => reply.is_closed())
+    expect reply.bytes().ends_with("Goodbye.\r\n")
+
+    pieces = 16 * sizes.sum(size => max(size.ceil_div(500), 1)) + 1
+    due = (pieces - 60) * 200
+    expect due <= checkpoint().at - since.at < due + 200
   })
 }
