@@ -38,5 +38,5 @@
 - Names are 1 to 16 ASCII letters or digits, are shown in lower case, and are unique in a caravan.
 - A line is at most 500 bytes, and speech can't hold control characters. After a burst of 60 lines,
   a player's lines are taken at five a second. News still reaches them at once, and any lines that
-  are being held back are dropped if they hang up.
+  are being held back are dropped if they hang up. A longer line counts as one for each 500 bytes.
 - A connection is closed after an hour of silence, or once 64 KB is waiting to be sent to it.

@@ -71,18 +71,23 @@ fn Reader.next_line(edit self, edit connection: listener.Connection, guest: Gues
     mail.notify_for(guest),
     () => has_mail(guest),
   ) catch :too_long {
+    @count_line()
     connection.skip(max_line_size)
     @is_overlong = true
-    none
+    return none
   }
 
   line = try arrived
-  _ = @allowance.try_take(pace, Clock.monotonic())
+  @count_line()
   if not @is_overlong { return line }
 
   @is_overlong = false
   tell(guest, "! That line is over {max_line_size} bytes long.")
   none
+}
+
+fn Reader.count_line(edit self) {
+  :allowed = @allowance.try_take(pace, Clock.monotonic()) else panic("a read waits for its turn")
 }
 
 // If the connection ends here, the lines that were waiting are dropped.
