@@ -19,8 +19,8 @@ fn set_out(spare_bags: [Goods], route: List<Fork>, seed: u64) -> Party {
     inn.join(edit tx, guests["t{i}"], "well", "t{i}")
   }
 
-  inn.start(edit tx, guests["t0"], seed)
   for _, guest in guests { _ = inn.mail.take_outbox(guest) }
+  inn.start(edit tx, guests["t0"], seed)
   edit journey = inn.caravans.at_to_edit("well").journey else panic("it has started")
   journey.game = Game(spare_bags, route, edit news)
   names = copy journey.names
@@ -78,7 +78,11 @@ test "each guest is sent just what the referee says, in every turn and by look" 
   route = road.draw_route(edit rng)
   var party = set_out(spare_bags, route, seed), referee = Referee(spare_bags, route)
   var present = List.filled_by(size, seat => Seat(seat))
-  for seat in present { _ = referee.take_heard(seat) }
+  heading = "\n=== t0 calls for the donkey. Round the table: {party.names.join(", ")} ===\n"
+  for seat in present {
+    expect party.read(seat)
+      == heading + party.in_words(referee.take_heard(seat)) + "  You have 120 seconds.\n"
+  }
 
   while referee.want is not :nothing {
     mover = present[rng.below(present.size)]

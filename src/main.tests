@@ -374,3 +374,42 @@ test "whatever their sizes, lines are taken at five a second, and 500 bytes at a
     expect due <= checkpoint().at - since.at < due + 200
   })
 }
+
+test "a spare bag can't be learned from an earlier journey" with scenarios {
+  with_server(() => {
+    var bags = Set<Text>()
+    for _ in 0..8 {
+      start_journey()
+      wait(121s)
+      bags.add(receive("ann").cut_text("Your bag: ").1 else panic("no bag was shown"))
+      for name in four { close(name) }
+    }
+
+    expect bags.size > 1
+  })
+}
+
+test "--turn-seconds sets the length of a turn" with scenarios {
+  seconds = each(5, 1200)
+  flags: List<Text> = ["--listen", "127.0.0.1:8090", "--turn-seconds", "{seconds}"]
+  scenarios.run(main, settings: flags, () => {
+    gather(four)
+    expect send("ann", "start").ends_with("  You have {seconds.with_commas()} seconds.\n")
+    wait(Duration.from_seconds(seconds - 1))
+    expect receive("ann") == ""
+    wait(2s)
+    expect receive("ann").starts_with("Time is up")
+  })
+}
+
+test "an hour of silence costs a player their place, however much they hear" with scenarios {
+  with_server(() => {
+    gather(["ann", "bob"])
+    wait(59m)
+    expect send("bob", "say hello") == "bob says: hello\n"
+    expect receive("ann") == "bob says: hello\n"
+    wait(1m)
+    expect receive("ann") == "You've been silent for too long. Goodbye.\n"
+    expect receive("bob") == "ann has left.\n"
+  })
+}
