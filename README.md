@@ -60,7 +60,8 @@ stop where the inn matches a connection to its seat, and sends each event as a l
 - **Weight.** Every reading of the scale, and the load given at a balk, is exactly the cargo plus
   the water that it holds at that moment, by the table above. Those two lines print that number.
   Once the bags are packed, `look` always has a reading.
-- **Salt.** Once the bags are packed, no bag ever gains salt, or anything else.
+- **Cargo.** A bag sets out dry and as it was packed, and never gains salt, or anything else. Each
+  road changes it exactly as the rules above say, and nothing else does, unless it's opened.
 - **Balks.** The donkey balks only when its load is over the chosen road's limit, and never sets out
   on a road while it's over that limit. At a balk there's always an unopened bag to vote for, and no
   other kind can be opened. Cutting a bag down leaves it within its share, and takes nothing from
@@ -80,8 +81,8 @@ stop where the inn matches a connection to its seat, and sends each event as a l
   opened bag. A turn ends when everyone has moved or left, or when the game is told that time is up.
 
 **Only tested:**
-- What each road does to a bag, that a bag starts as it was packed, which items are thrown out,
-  which bag is opened if nobody votes, and that a declaration lapses at the next fork.
+- Which items are thrown out and that no more go than have to, which bag is opened if nobody votes,
+  and that a declaration lapses at the next fork.
 - That no news is left out, such as a new weight, and the details that aren't listed above, such as
   who is said to have paid. Random games check all that each seat hears and sees, after every step,
   against a referee in the tests that shares no logic with the game.

@@ -25,6 +25,26 @@ pub spec fn is_overloaded(donkey: Donkey, fork: Fork, road: Road) -> Bool {
   true_load(donkey) > share * donkey.bags.size
 }
 
+// What README.md says that each road does to a bag.
+pub spec fn is_weathered(was: Bag, road: Road, now: Bag) -> Bool {
+  dissolved = if road is :ford { was.goods.salt.ceil_div(4) } else { 0 }
+  broken = if road is :climb { was.goods.pots.ceil_div(4) } else { 0 }
+  now.goods.salt == was.goods.salt - dissolved
+    and now.goods.pots == was.goods.pots - broken
+    and now.goods.sponges == was.goods.sponges
+    and now.goods.wool == was.goods.wool
+    and match (road, was.wetness) {
+      (:ford, _) => now.wetness is :soaked
+      (:bridge, :soaked) => now.wetness is :damp
+      else => now.wetness is :dry
+    }
+}
+
+pub spec fn has_taken(was: Donkey, road: Road, now: Donkey) -> Bool {
+  now.bags.size == was.bags.size
+    and every seat, bag in was.bags { is_weathered(bag, road, now.bags[seat]) }
+}
+
 pub fn Donkey.new(cargo: [Goods]) -> Donkey { Donkey { bags: cargo.map(goods => Bag(goods)) } }
 
 pub fn Donkey.load(self) -> Int {
@@ -40,6 +60,8 @@ pub fn Donkey.balks(self, fork: Fork, road: Road) -> Bool {
 }
 
 pub fn Donkey.cross(edit self, road: Road) {
+  claim has_taken(old self, road, self)
+
   for edit bag in @bags {
     match road {
       :ford => bag.soak()

@@ -4,7 +4,9 @@ part promises
 
 import ./bag { Bag, Goods, bag_size, true_price, true_weight, was_cut_from }
 import ./ballot { rightful_winner }
-import ./donkey { Donkey, Seat, carries_nothing_new, is_overloaded, true_load }
+import ./donkey {
+  Donkey, Seat, carries_nothing_new, has_taken, is_overloaded, is_weathered, true_load,
+}
 import ./news { Audience, Event, Move, News, Opening, Sale, Standing, Suspect }
 import ./road { Fork, Road }
 
@@ -66,7 +68,8 @@ pub type Game {
     if old @phase is not :over { @turn + turns_left(self) <= old @turn + turns_left(old self) }
   }
 
-  // A purse changes only by its owner's tolls and fines. `play` claims this too, after its move.
+  // A purse changes only by its owner's tolls and fines, and a packed bag only by the road or by
+  // being opened. `play` claims this too, after its move.
   claim every pub method except [play] { is_settled(old self, self) }
 
 pub table Refusal | advice: Str {
@@ -278,9 +281,9 @@ fn Game.try_road(edit self, road: Road, edit news: News) {
   proved require opened_are_light(@traders, @donkey, @route[@fork_index].share(road))
   claim turns_left(self) <= unopened_count(old @traders) + turns_beyond_fork(old self)
   claim if has_crossed(old self, self) {
-    pays_tolls(old self, road, self)
+    pays_tolls(old self, road, self) and has_taken(old @donkey, road, @donkey)
   } else {
-    @phase == :balking(road) and @traders == old @traders
+    @phase == :balking(road) and @traders == old @traders and @donkey == old @donkey
   }
 
   if not @donkey.balks(@fork(), road) { return @cross(road, edit news) }
@@ -405,6 +408,7 @@ fn Game.cross(edit self, road: Road, edit news: News) {
   proved require not is_overloaded(@donkey, @route[@fork_index], road)
   claim turns_left(self) == turns_beyond_fork(old self)
   claim has_crossed(old self, self) and pays_tolls(old self, road, self)
+  claim has_taken(old @donkey, road, @donkey)
   claim before Donkey.cross(_, taken) { taken == road }
   claim Donkey.cross.calls.size == 1
 

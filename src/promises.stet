@@ -62,7 +62,7 @@ spec fn turns_left(game: Game) -> Int {
   }
 }
 
-// Votes and purses
+// Votes, purses and cargo
 
 spec fn driver_of(game: Game) -> Int { game.fork_index % game.traders.size }
 
@@ -136,6 +136,19 @@ spec fn faces_road(was: Game, road: Road, now: Game, seat: Int, vote: Road?, gai
   }
 }
 
+// A bag that isn't opened in this turn changes only if the donkey crosses, and as that road says.
+spec fn is_carried(was: Game, road: Road, now: Game, seat: Int) -> Bool {
+  require 0 <= seat < was.traders.size, seat < now.traders.size
+
+  if now.traders[seat].is_opened and not was.traders[seat].is_opened { return true }
+  (before, after) = (was.donkey.bags[seat], now.donkey.bags[seat])
+  if has_crossed(was, now) { is_weathered(before, road, after) } else { after == before }
+}
+
+spec fn is_as_packed(spare: Bag, move: Move?, bag: Bag) -> Bool {
+  bag.wetness is :dry and bag.goods == if move is some(:pack(goods)) { goods } else { spare.goods }
+}
+
 // No bag is newly marked as opened, except by the vote at a balk, or for want of any vote there.
 spec fn opens_only_by_vote(was: Game, moves: [Move?], now: Game) -> Bool {
   moves.size == was.traders.size == now.traders.size and every seat, trader in was.traders {
@@ -146,16 +159,19 @@ spec fn opens_only_by_vote(was: Game, moves: [Move?], now: Game) -> Bool {
   }
 }
 
-// What a turn with these moves does to each trader.
+// What a turn with these moves does to each trader and their bag.
 spec fn is_outcome(was: Game, moves: [Move?], now: Game) -> Bool {
   opens_only_by_vote(was, moves, now) and every seat, trader in was.traders {
     match was.phase {
-      :packing | :over => now.traders[seat].purse == trader.purse
-      :declaring =>
-        now.traders[seat].purse == trader.purse and now.traders[seat].declared == trader.declared
+      :packing => now.traders[seat].purse == trader.purse
+        and is_as_packed(was.donkey.bags[seat], moves[seat], now.donkey.bags[seat])
+      :declaring | :over => now.traders[seat].purse == trader.purse
+        and now.traders[seat].declared == trader.declared
+        and now.donkey == was.donkey
       :choosing => {
         road = rightful_winner(road_votes(moves), driver_of(was)) else :ford
         faces_road(was, road, now, seat, road_votes(moves)[seat], 0)
+          and is_carried(was, road, now, seat)
       }
       :balking(road) => {
         gain = match rightful_winner(bag_votes(moves), driver_of(was)) {
@@ -163,7 +179,7 @@ spec fn is_outcome(was: Game, moves: [Move?], now: Game) -> Bool {
           else => 0
         }
 
-        faces_road(was, road, now, seat, trader.backed, gain)
+        faces_road(was, road, now, seat, trader.backed, gain) and is_carried(was, road, now, seat)
       }
     }
   }
@@ -172,9 +188,11 @@ spec fn is_outcome(was: Game, moves: [Move?], now: Game) -> Bool {
 // Either a turn has ended with the moves that were made, or at most someone has left.
 spec fn is_settled(was: Game, now: Game) -> Bool {
   if now.turn != was.turn { return is_outcome(was, moves_in(was), now) }
-  now.traders.size == was.traders.size and every seat, trader in was.traders {
-    now.traders[seat] == Trader { ..trader, has_left: now.traders[seat].has_left }
-  }
+  now.donkey == was.donkey
+    and now.traders.size == was.traders.size
+    and every seat, trader in was.traders {
+      now.traders[seat] == Trader { ..trader, has_left: now.traders[seat].has_left }
+    }
 }
 
 spec fn after_move(game: Game, seat: Int, move: Move) -> Game {
