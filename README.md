@@ -68,6 +68,9 @@ stop where the inn matches a connection to its seat, and sends each event as a l
   one that already was.
 - **Votes.** The road, and the bag if anyone voted for one, is the one with the most votes. A tie
   goes to the driver's choice, or to the next trader's who backed one of the tied.
+- **Announcements.** A signpost gives the limits, the toll and the driver that the game goes by. The
+  road that's announced is the one that was chosen. An opened bag's owner is called honest exactly
+  when they had declared what was in it.
 - **Secrets.** No event shows a bag to anyone but its owner, except as it's opened at a balk or
   sold. None shows a trader's packing or vote to another during its turn. What `look` reports
   doesn't depend at all on the others' goods or secret moves, beyond the total weight and who has

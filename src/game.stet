@@ -63,6 +63,9 @@ pub type Game {
     }
   }
 
+  // The limits that have been posted never change.
+  claim every method { @route == old @route }
+
   // Every turn brings the market closer, however anyone moves.
   claim every pub method {
     if old @phase is not :over { @turn + turns_left(self) <= old @turn + turns_left(old self) }

@@ -205,11 +205,19 @@ spec fn after_move(game: Game, seat: Int, move: Move) -> Game {
 
 // What players are told
 
-// Any total weight in the event is the cargo plus its water, and any balk is deserved. The market
-// pays each seat for its own bag, and the winners are the richest of those who stayed.
+// Any total weight in the event is the cargo plus its water. The limits and the road that are
+// announced are the ones that the donkey goes by, and any balk or charge of lying is deserved. The
+// market pays each seat for its own bag, and the winners are the richest of those who stayed.
 spec fn is_accurate(game: Game, event: Event) -> Bool {
   match event {
     :weighed(pounds) => pounds == true_load(game.donkey)
+    :fork_reached(number, fork, driver) => number == game.fork_index + 1
+      and fork == game.route[game.fork_index]
+      and driver == driver_of(game)
+    :road_chosen(road, votes) =>
+      road == chosen_road(game) and votes == game.traders.map(trader => trader.backed)
+    :opened(Opening { suspect, bag, was_honest, .. }) =>
+      was_honest == (suspect.declared is some(declared) and declared.goods == bag.goods)
     :balked(road, load, limit) => {
       game.phase == :balking(road)
         and load == true_load(game.donkey)
