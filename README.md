@@ -78,7 +78,8 @@ stop where the inn matches a connection to its seat, and sends each event as a l
   the one that was given.
 - **Coins.** A purse starts at 0, and changes by exactly its owner's tolls and fines. A true
   declaration never costs its owner a fine. The market's total is the purse plus the table's price
-  for what's in the bag, and the winners are the richest of those who stayed.
+  for what's in the bag, and the winners are the richest of those who stayed. Nobody counts as gone
+  unless the game was told that they left.
 - **The end.** Four forks take at most 25 turns with four traders, or 37 with seven. A move is
   accepted exactly when it's of the kind that's wanted, with six items in a pack and no vote for an
   opened bag. A turn ends when everyone has moved or left, or when the game is told that time is up.

@@ -75,6 +75,9 @@ pub type Game {
   // being opened. `play` claims this too, after its move.
   claim every pub method except [play] { is_settled(old self, self) }
 
+  // Nobody loses their chance to move or to win, except by leaving.
+  claim every method except [leave] { has_same_company(old @traders, @traders) }
+
 pub table Refusal | advice: Str {
   out_of_turn     | "You can't do that now. Type look to see what's wanted."
   wrong_size      | "Pack exactly 6 items, as in: pack 2 salt 1 sponge 2 wool 1 pot"
@@ -173,6 +176,9 @@ pub fn Game.leave(edit self, seat: Seat, edit news: News) {
   require seat < @traders.size
   claim never panics except [add_to_tally]
   claim @turn == old @turn + Int(others_are_done(old @traders, seat))
+  claim every other, was in old @traders {
+    @traders[other].has_left == (was.has_left or other == seat)
+  }
 
   @traders[seat].has_left = true
   if @awaited().is_empty() { @end_turn(edit news) }

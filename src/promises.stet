@@ -43,6 +43,10 @@ spec fn others_are_done(traders: [Trader], seat: Int) -> Bool {
   every other, trader in traders { other == seat or trader.has_left or trader.move is not none }
 }
 
+spec fn has_same_company(was: [Trader], now: [Trader]) -> Bool {
+  now.size == was.size and every seat, trader in was { now[seat].has_left == trader.has_left }
+}
+
 spec fn unopened_count(traders: [Trader]) -> Int { traders.count(trader => not trader.is_opened) }
 
 spec fn turns_beyond_fork(game: Game) -> Int {
