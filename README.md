@@ -67,10 +67,11 @@ stop where the inn matches a connection to its seat, and sends each event as a l
   other kind can be opened. Cutting a bag down leaves it within its share, and takes nothing from
   one that already was.
 - **Votes.** The road, and the bag if anyone voted for one, is the one with the most votes. A tie
-  goes to the driver's choice, or to the next trader's who backed one of the tied.
+  goes to the driver's choice, or to the next trader's who backed one of the tied. With no votes,
+  the bag is the first unopened one from the driver's. Declarations lapse as the donkey crosses.
 - **Announcements.** A signpost gives the limits, the toll and the driver that the game goes by. The
   road that's announced is the one that was chosen. An opened bag's owner is called honest exactly
-  when they had declared what was in it.
+  when they had declared what was in it. Each seat hears every event that's addressed to it.
 - **Secrets.** No event shows a bag to anyone but its owner, except as it's opened at a balk or
   sold. None shows a trader's packing or vote to another during its turn. What `look` reports
   doesn't depend at all on the others' goods or secret moves, beyond the total weight and who has
@@ -85,8 +86,7 @@ stop where the inn matches a connection to its seat, and sends each event as a l
   opened bag. A turn ends when everyone has moved or left, or when the game is told that time is up.
 
 **Only tested:**
-- Which items are thrown out and that no more go than have to, which bag is opened if nobody votes,
-  and that a declaration lapses at the next fork.
+- Which items are thrown out and that no more go than have to.
 - That no news is left out, such as a new weight, and the details that aren't listed above, such as
   who is said to have paid. Random games check all that each seat hears and sees, after every step,
   against a referee in the tests that shares no logic with the game.

@@ -332,6 +332,7 @@ fn Game.first_unopened(self) -> Seat {
   proved require @phase is :balking(_)
   claim never panics
   claim result < @traders.size and not @traders[result].is_opened
+  claim is_next_to_open(self, result)
 
   unopened = seats_where(@traders, trader => not trader.is_opened)
   unopened.first_where(seat => seat >= @driver()) else unopened[0]
@@ -385,6 +386,10 @@ fn Game.open(edit self, seat: Seat, road: Road, moves: [Move?], edit news: News)
   proved require @phase is :choosing, is_between_turns(self, moves)
   proved require seat < @traders.size and not @traders[seat].is_opened
   proved require (rightful_winner(bag_votes(moves), driver_of(self)) else seat) == seat
+  proved require if rightful_winner(bag_votes(moves), driver_of(self)) is none {
+    is_next_to_open(self, seat)
+  }
+
   claim every other, was in old @traders {
     now = @traders[other]
     now == Trader { ..was, purse: now.purse, is_opened: was.is_opened or other == seat }
@@ -418,6 +423,7 @@ fn Game.cross(edit self, road: Road, edit news: News) {
   claim turns_left(self) == turns_beyond_fork(old self)
   claim has_crossed(old self, self) and pays_tolls(old self, road, self)
   claim has_taken(old @donkey, road, @donkey)
+  claim @phase is :over or every trader in @traders { trader.declared is none }
   claim before Donkey.cross(_, taken) { taken == road }
   claim Donkey.cross.calls.size == 1
 

@@ -79,5 +79,9 @@ pub fn News.heard_by(self, seat: Seat) -> List<Event> {
     any item in @items { item.1 == event and is_among(seat, item.0) }
   }
 
+  claim every item in @items {
+    if is_among(seat, item.0) { result.has(item.1) }
+  }
+
   @items.filter_map(((audience, event)) => if audience.has(seat) { event } else { none })
 }

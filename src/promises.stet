@@ -70,6 +70,17 @@ spec fn turns_left(game: Game) -> Int {
 
 spec fn driver_of(game: Game) -> Int { game.fork_index % game.traders.size }
 
+spec fn places_after_driver(game: Game, seat: Int) -> Int {
+  seat - driver_of(game) + if seat < driver_of(game) { game.traders.size } else { 0 }
+}
+
+// No unopened bag comes before this one, going round the table from the driver's.
+spec fn is_next_to_open(game: Game, seat: Int) -> Bool {
+  every other, trader in game.traders {
+    trader.is_opened or places_after_driver(game, seat) <= places_after_driver(game, other)
+  }
+}
+
 spec fn moves_in(game: Game) -> [Move?] { game.traders.map(trader => trader.move) }
 
 spec fn road_votes(moves: [Move?]) -> [Road?] {
