@@ -35,7 +35,7 @@ fn Trader.standing(self) -> Standing {
 
 pub type Game {
   traders: List<Trader>,
-  pub readonly donkey: Donkey,
+  donkey: Donkey,
   route: List<Fork>,
   fork_index: Size = 0,
   pub readonly phase: Phase = :packing,
@@ -197,6 +197,12 @@ pub fn Game.time_out(edit self, edit news: News) {
 }
 
 fn Game.awaited(self) -> List<Seat> { seats_where(@traders, trader => trader.is_awaited()) }
+
+pub fn Game.true_declaration(self, seat: Seat) -> Move {
+  require seat < @traders.size
+
+  :declare(@donkey.bags[seat].goods)
+}
 
 // Everything that this trader may know of the game as it stands.
 pub fn Game.view(self, seat: Seat) -> List<Event> {

@@ -5,7 +5,7 @@ import shared_state { SharedState, Table, Tx, Visitor }
 import ./bag
 import ./command { Order }
 import ./donkey { Seat }
-import ./game { Game, max_traders, min_traders }
+import ./game { Game, is_true_declaration, max_traders, min_traders }
 import ./mail { GuestId, Mail }
 import ./news { Move, News }
 import ./road
@@ -118,7 +118,7 @@ fn Journey.move_for(self, seat: Seat, order: Order) -> Move {
   match order {
     :pack(goods) => :pack(goods)
     :declare(goods) => :declare(goods)
-    :declare_truth => :declare(@game.donkey.bags[seat].goods)
+    :declare_truth => @game.true_declaration(seat)
     :vote(road) => :vote(road)
     :open(name) => :open(@seat_of(name))
   }
@@ -127,7 +127,7 @@ fn Journey.move_for(self, seat: Seat, order: Order) -> Move {
 pub fn Inn.play(edit self, edit tx: Tx, guest: GuestId, order: Order) {
   // `declare truth` gives away only the mover's own goods, and is never a lie.
   claim before Game.play(game, seat, move, _) {
-    if order is :declare_truth { move == :declare(game.donkey.bags[seat].goods) }
+    if order is :declare_truth { is_true_declaration(game, seat, move) }
   }
 
   // Any other declaration is just what was typed.

@@ -17,6 +17,11 @@ claim never uses news.News.add except [game.Game.tell]
 // Nor does the donkey get round the claims on `Game.cross`.
 claim never uses donkey.Donkey.cross except [game.Game.cross]
 
+// These are the only ways that a seat's secrets leave a game, and each has just one use.
+claim never uses game.Game.true_declaration except [inn.Journey.move_for]
+claim never uses game.Game.view except [inn.Inn.look]
+claim never uses news.News.heard_by except [inn.Inn.spread]
+
 // A turn has to be well under the hour after which a silent connection is closed.
 type TurnSeconds = Int where 1 <= it <= 1200
 

@@ -101,6 +101,10 @@ spec fn has_told_truth(game: Game, seat: Int) -> Bool {
   game.traders[seat].declared == game.donkey.bags[seat].goods
 }
 
+pub spec fn is_true_declaration(game: Game, seat: Seat, move: Move) -> Bool {
+  seat < game.traders.size and move == :declare(game.donkey.bags[seat].goods)
+}
+
 spec fn accuser_count(moves: [Move?], owner: Seat) -> Int {
   range_list(0, moves.size).count(other => other != owner and moves[other] == :open(owner))
 }
