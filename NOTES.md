@@ -6,7 +6,15 @@
 - Does the donkey always balk when it's over the limit? The spec says "only when". Here it always
   does, and it balks again if one opened bag wasn't enough.
 - Which load counts at a ford? Here it's the load on the near bank, before the water changes it.
+  So the donkey may come out of the river far over the ford's limit, without a balk.
 - The spec gives no weights, prices, tolls, limits or length of road. Those here are our own.
+- Does "declare what they like" allow a partial truth? Here a declaration is a whole list, so
+  `declare 2 salt` is fined as a lie if there's wool too. It could be judged on just what it names.
+- Should a caravan be able to keep strangers out? Here anyone can fill its seats or start it. The
+  pace is for each connection, so by rejoining over and over, a stranger can also talk fast enough to
+  get a slow listener cut off before the journey. A password or a limit on joins would stop that.
+- Should speech be wrapped, with the speaker's name on each row? Here it's sent as one line, which
+  can be padded so that a terminal starts a row with a false "The scale says 12 lb."
 
 ## Rules that must always hold
 1. The weight that I hear is exactly the cargo plus the water in it.

@@ -95,11 +95,13 @@ stop where the inn matches a connection to its seat, and sends each event as a l
 - That the news gives nothing away indirectly, as by its order. Journeys are played twice, with two
   traders' bags swapped, and everyone else must be sent the same lines until one is opened or sold.
 - The rest of the wording, parsing, joining, leaving and players who act at once.
+- The pace at which lines are taken, and that a long paste doesn't keep a player from the news.
 
 **Checked at run time:** A move, a departure, a time-out or a look is proved not to crash the game,
 given seats that exist and purses and turns that fit in 64 bits. Those two conditions are checked as
-it runs, and so are the indexes and sums outside the game. A failure there undoes that one change
-and leaves the server running.
+it runs, and so are the indexes and sums outside the game. A failure there undoes that one change,
+closes the connection that asked for it, and leaves the server running. If the change was a
+departure, that player's place would stay taken.
 
 ## The code
 
