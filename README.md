@@ -76,7 +76,8 @@ stop where the inn matches a connection to its seat, and sends each event as a l
   sold. None shows a trader's packing or vote to another during its turn. What `look` reports
   doesn't depend at all on the others' goods or secret moves, beyond the total weight and who has
   moved. `declare truth` declares the goods of the seat that plays it, and any other declaration is
-  the one that was given. Code outside the game can't read its bags in any other way.
+  the one that was given. The game's bags are private to it, but the inn handles each packing and
+  draws the spare bags. That it doesn't pass those on is only tested.
 - **Coins.** A purse starts at 0, and changes by exactly its owner's tolls and fines. A true
   declaration never costs its owner a fine. The market's total is the purse plus the table's price
   for what's in the bag, and the winners are the richest of those who stayed. Nobody counts as gone
