@@ -1,20 +1,7 @@
 # Notes
 
 ## Open questions about the spec
-- What does opening a bag do? The spec only says that a vote opens one. Here everyone sees inside
-  it, its owner's declaration is settled in coins, and it's cut down to its share of the limit.
-- Does the donkey always balk when it's over the limit? The spec says "only when". Here it always
-  does, and it balks again if one opened bag wasn't enough.
-- Which load counts at a ford? Here it's the load on the near bank, before the water changes it.
-  So the donkey may come out of the river far over the ford's limit, without a balk.
-- The spec gives no weights, prices, tolls, limits or length of road. Those here are our own.
-- Does "declare what they like" allow a partial truth? Here a declaration is a whole list, so
-  `declare 2 salt` is fined as a lie if there's wool too. It could be judged on just what it names.
-- Should a caravan be able to keep strangers out? Here anyone can fill its seats or start it. The
-  pace is for each connection, so by rejoining over and over, a stranger can also talk fast enough to
-  get a slow listener cut off before the journey. A password or a limit on joins would stop that.
-- Should speech be wrapped, with the speaker's name on each row? Here it's sent as one line, which
-  can be padded so that a terminal starts a row with a false "The scale says 12 lb."
+None.
 
 ## Rules that must always hold
 1. The weight that I hear is exactly the cargo plus the water in it.
@@ -31,8 +18,14 @@
 - A move can be changed until the turn ends, which is when everyone has moved or time is up.
 - When time is up, a trader who hasn't packed carries a random bag. With no votes, the donkey takes
   the ford, and the bag that's opened is the first unopened one from the driver's.
-- A declaration counts for one fork, and making none is fined like a lie. It names at most six of
-  each item. Anything else can be said with `say`, which costs nothing.
+- A declaration is the whole bag, so a partial truth is a lie. It counts for one fork, and making
+  none is fined like a lie. It names at most six of each item. Anything else can be said with `say`,
+  which costs nothing.
+- The donkey always balks when it's over the limit, and balks again if one opened bag wasn't enough.
+- At a ford, the load that counts is the one on the near bank. So the donkey may come out of the
+  river far over the ford's limit, without a balk.
+- Opening a bag shows it to everyone, settles its owner's declaration in coins, and cuts it down to
+  its share of the limit.
 - A bag is opened at most once at a fork. You may vote for your own, and pay yourself nothing.
 - Items are thrown out by their weight with water, and the cheapest first among equals. A bag is cut
   down to its share even if less would have satisfied the donkey.
@@ -41,8 +34,9 @@
 - Purses start at 0 and may go below it. Traders who tie for the most coins share the win.
 - A trader who leaves or is cut off can't come back to that journey or win it. Their bag stays on
   the donkey, a move that they had made still counts, and the others play on, however few.
-- Any member may start a journey, and nobody can join during one. There are no passwords, so anyone
-  who knows a caravan's name can join it. The default caravan is `well`.
+- Any member may start a journey, and nobody can join during one. There are no passwords and no
+  limit on joins, so anyone who knows a caravan's name can join it. The server never lists caravans.
+  The default caravan is `well`.
 - Names are 1 to 16 ASCII letters or digits, are shown in lower case, and are unique in a caravan.
 - A line is at most 500 bytes, and speech can't hold control characters. After a burst of 60 lines,
   a player's lines are taken at five a second. News still reaches them at once, and any lines that

@@ -25,6 +25,10 @@ give `--turn-seconds`. Players connect with any line client, such as `nc 127.0.0
 
 A line from the server that asks for a move begins with `>`, and a refusal begins with `!`.
 
+There are no passwords, and anyone who knows a caravan's name can join it. The server never lists
+caravans, so to keep strangers out, choose a name that's hard to guess, of up to 16 letters or
+digits.
+
 ## The rules
 
 Each trader packs six items. A bag starts dry, and can become damp or soaked.
@@ -46,7 +50,8 @@ posted weight limit. You hear the total weight after every change, but see only 
 If the load is over the chosen road's limit, the donkey balks, and a vote opens one bag for all to
 see. Its heaviest items are thrown out until it's within an equal share of the limit. If its owner
 declared it exactly, each trader who voted to open it pays them 2 coins. If not, the owner pays each
-of those 2 coins. Bags are opened until the load is light enough.
+of those 2 coins. A declaration is the whole bag, so leaving something out is fined as a lie. Bags
+are opened until the load is light enough.
 
 The market buys whatever survived, and the trader with the most coins wins. NOTES.md has the fine
 print on ties, silence and leaving.

@@ -34,6 +34,7 @@ pub fn rules() -> Text {
     one bag. Its heaviest items are thrown out until it's within an equal share of
     the limit. If its owner declared it exactly, each accuser pays them {fine} coins.
     If not, they pay each accuser {fine}. This goes on until the load is light enough.
+    A declaration is the whole bag, so leaving something out is fined as a lie.
     The market buys whatever survived, and the richest trader wins.
     """
 }

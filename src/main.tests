@@ -150,6 +150,17 @@ test "soaked sponges make the donkey balk, and a vote opens a liar's bag" with s
   })
 }
 
+test "leaving something out of a declaration is fined, as the rules warn" with scenarios {
+  with_server(() => {
+    start_journey()
+    expect send("bob", "rules").contains("leaving something out is fined as a lie.\n")
+    _ = all_send(four, "pack 5 salt 1 pot")
+    _ = all_send(four, "declare 5 salt")
+    _ = all_send(four, "vote ford")
+    expect all_send(four, "open bob").contains("bob LIED (declaring 5 salt), and pays 2 coins")
+  })
+}
+
 test "declare truth names my own goods as they are now, at every fork" with scenarios {
   with_server(() => {
     start_journey()
