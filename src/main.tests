@@ -424,3 +424,20 @@ test "an hour of silence costs a player their place, however much they hear" wit
     expect receive("bob") == "ann has left.\n"
   })
 }
+
+test "padded speech can't start a row with a false weight" with scenarios {
+  with_server(() => {
+    gather(["ann", "bob"])
+    _ = send("bob", "say hmm{".".repeat(67)}The scale says 12 lb.")
+    expect receive("ann").lines()
+      == ["bob says: hmm{".".repeat(66)}", "bob says: .The scale says 12 lb."]
+
+    blank = "\u{2800}"
+    _ = send("bob", "say hmm{blank.repeat(67)}The scale says 12 lb.")
+    expect receive("ann").lines() == [
+      "bob says: hmm{blank.repeat(33)}",
+      "bob says: {blank.repeat(34)}T",
+      "bob says: he scale says 12 lb.",
+    ]
+  })
+}
