@@ -206,3 +206,61 @@ test "those journeys keep their secrets through wet balks as late as the last fo
       and rest.contains("(soaked")
   })
 }
+
+type NameSize = Int where 1 <= it <= 16
+type Repeats = Int where 0 <= it <= 80
+
+// Part of a speech. Runs with no space between them make one word.
+type Run = space | letters(Repeats) | words(Repeats) | blanks(Repeats) | any_char(Char, Repeats)
+
+fn Run.typed(self) -> Text {
+  match self {
+    :space => " "
+    :letters(count) => "x".repeat(count)
+    :words(count) => "só a ".repeat(count)
+    :blanks(count) => "\u{2800}".repeat(count)
+    :any_char(char, count) => "{char}".repeat(count)
+  }
+}
+
+fn width_on_screen(text: Str) -> Int {
+  text.char_list().sum(char => if char.utf8_size() == 1 { 1 } else { 2 })
+}
+
+test "any speech arrives whole, in full rows that fit a terminal and name the speaker" (
+  name_size: NameSize,
+  runs: [Run; 8],
+) {
+  line = "say {runs.map(run => run.typed()).join("")}"
+  parsed = command.parse(line) catch _ { return }  // Nobody hears what can't be said.
+  :say(speech) = parsed else panic("that wasn't speech")
+
+  var inn = Inn { turn_time }, tx = Tx.for_test()
+  name = "b".repeat(name_size)
+  (speaker, listener) = (inn.mail.add_guest(), inn.mail.add_guest())
+  inn.join(edit tx, speaker, "well", name)
+  inn.join(edit tx, listener, "well", "ann")
+  var party = Party { inn, guests: [speaker, listener], names: [name, "ann"] }
+  for seat in 0..2 { _ = party.read(seat) }
+  party.inn.say(edit tx, speaker, speech)
+  heard = party.read(1)
+  expect party.read(0) == heard
+
+  var unheard = speech[..]
+  for row in heard.lines() {
+    expect width_on_screen(row) <= 79
+    said = row.strip_prefix("{name} says: ") else panic("a row has no name: {row}")
+    expect said != "" and said == said.trim()
+    unheard = unheard.strip_prefix(said) else panic("that isn't what came next: {row}")
+
+    if unheard.strip_prefix(" ") is some(rest) {
+      expect width_on_screen("{row} {rest.cut(' ').0}") > 79
+      unheard = rest
+    } else if unheard.char_list().first() is some(next) {
+      // A word was split, so it has to have the row to itself, and to fill it.
+      expect not said.has(' ') and width_on_screen("{row}{next}") > 79
+    }
+  }
+
+  expect unheard == ""
+}
