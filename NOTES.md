@@ -10,6 +10,8 @@ None.
 4. Nobody else is shown my bag until a vote opens it or we reach the market.
 5. The market pays me for exactly what survived, and I pay only my own tolls and fines.
 6. Nobody can hold up the game by staying silent, leaving or voting badly.
+7. On a terminal of 80 columns or more, every row that holds a player's speech begins with that
+   player's name.
 
 ## Other rules
 - Seats are shuffled for each journey. The first seat drives at the first fork, and so on round.
@@ -41,4 +43,8 @@ None.
 - A line is at most 500 bytes, and speech can't hold control characters. After a burst of 60 lines,
   a player's lines are taken at five a second. News still reaches them at once, and any lines that
   are being held back are dropped if they hang up. A longer line counts as one for each 500 bytes.
+- A row of speech is at most 79 columns, with its `bob says: `. An ASCII character counts as one
+  column, and any other code point as two. Each row takes as many whole words as fit. A word that's
+  too long for a row of its own starts a new row, and is split between code points wherever a row is
+  full. The rows of one speech arrive together, and count as one line toward the pace.
 - A connection is closed after an hour of silence, or once 64 KB is waiting to be sent to it.

@@ -25,6 +25,10 @@ give `--turn-seconds`. Players connect with any line client, such as `nc 127.0.0
 
 A line from the server that asks for a move begins with `>`, and a refusal begins with `!`.
 
+Speech comes in rows that each begin with the speaker's name, as in `bob says: `, so that it can't
+pass for the server's word. The server can't know a terminal's width, so this protects terminals of
+80 columns or more. If your own half-typed line is on the screen, it takes up some of those columns.
+
 There are no passwords, and anyone who knows a caravan's name can join it. The server never lists
 caravans, so to keep strangers out, choose a name that's hard to guess, of up to 16 letters or
 digits.
@@ -112,6 +116,7 @@ departure, that player's place would stay taken.
 ## The code
 
 In src/, `bag`, `road`, `donkey`, `ballot` and `game` are the rules, which report what happens as
-`news`. `story` and `help` put that into words, and `command` reads what players type. `inn` keeps
-the caravans, `mail` their unsent lines, `timer` ends late turns, and `talk` serves a connection.
-`promises` has the terms that the game's claims use, and referee.tests has the referee.
+`news`. `story` and `help` put that into words, `command` reads what players type, and `speech`
+breaks what they say into rows. `inn` keeps the caravans, `mail` their unsent lines, `timer` ends
+late turns, and `talk` serves a connection. `promises` has the terms that the game's claims use, and
+referee.tests has the referee.

@@ -9,6 +9,7 @@ import ./game { Game, is_true_declaration, max_traders, min_traders }
 import ./mail { GuestId, Mail }
 import ./news { Move, News }
 import ./road
+import ./speech
 import ./story
 
 pub shared port Shared = SharedState<Inn>
@@ -84,9 +85,9 @@ pub fn Inn.join(edit self, edit tx: Tx, guest: GuestId, caravan_name: Str, name:
   @tell_caravan(edit tx, caravan_name, "{name} joins the caravan '{caravan_name}'. {roll_call}")
 }
 
-pub fn Inn.say(edit self, edit tx: Tx, guest: GuestId, speech: Str) {
+pub fn Inn.say(edit self, edit tx: Tx, guest: GuestId, said: Str) {
   place = @place_of(guest)
-  @tell_caravan(edit tx, place.caravan, "{place.name} says: {speech}")
+  @tell_caravan(edit tx, place.caravan, speech.rows(place.name, said).join("\n"))
 }
 
 // The seed decides the seats, the route, and the bags of those who don't pack.

@@ -233,7 +233,7 @@ test "any speech arrives whole, in full rows that fit a terminal and name the sp
 ) {
   line = "say {runs.map(run => run.typed()).join("")}"
   parsed = command.parse(line) catch _ { return }  // Nobody hears what can't be said.
-  :say(speech) = parsed else panic("that wasn't speech")
+  :say(spoken) = parsed else panic("that wasn't speech")
 
   var inn = Inn { turn_time }, tx = Tx.for_test()
   name = "b".repeat(name_size)
@@ -242,11 +242,11 @@ test "any speech arrives whole, in full rows that fit a terminal and name the sp
   inn.join(edit tx, listener, "well", "ann")
   var party = Party { inn, guests: [speaker, listener], names: [name, "ann"] }
   for seat in 0..2 { _ = party.read(seat) }
-  party.inn.say(edit tx, speaker, speech)
+  party.inn.say(edit tx, speaker, spoken)
   heard = party.read(1)
   expect party.read(0) == heard
 
-  var unheard = speech[..]
+  var unheard = spoken[..]
   for row in heard.lines() {
     expect width_on_screen(row) <= 79
     said = row.strip_prefix("{name} says: ") else panic("a row has no name: {row}")

@@ -59,7 +59,8 @@ test "a typo or an overlong line doesn't cost a player their place" with scenari
     gather(["ann"])
     expect send("ann", "dance").starts_with("! That isn't a command.")
     expect send("ann", "say {"a".repeat(497)}") == "! That line is over 500 bytes long.\n"
-    expect send("ann", "say {"a".repeat(496)}") == "ann says: {"a".repeat(496)}\n"
+    expect send("ann", "say {"a".repeat(496)}")
+      == "ann says: {"a".repeat(69)}\n".repeat(7) + "ann says: {"a".repeat(13)}\n"
   })
 }
 
@@ -286,8 +287,9 @@ test "a flood of talk is slowed down, and doesn't cut off a slow listener" with 
     _ = exchange("ann", "say {"a".repeat(100)}\n".repeat(2000))
     wait(10s)
     heard = receive("bob")
+    two_rows = "ann says: {"a".repeat(69)}\nann says: {"a".repeat(31)}\n"
     allowed = 60 + 5 * (checkpoint().at - since.at) / 1000
-    expect allowed - 10 <= heard.count("ann says") <= allowed
+    expect allowed - 10 <= heard.count(two_rows) <= allowed
     expect send("bob", "say hush").contains("bob says: hush\n")
   })
 }
