@@ -443,3 +443,28 @@ test "padded speech can't start a row with a false weight" with scenarios {
     ]
   })
 }
+
+const skipped = "Some talk was skipped, because you fell behind.\n"
+
+// A stranger keeps joining, saying as much as the pace allows at once, and quitting.
+fn flood(caravan: Str, visits: Int) {
+  visit = "join eve {caravan}\n" + "say {"x".repeat(490)}\n".repeat(58) + "quit\n"
+  for _ in 0..visits {
+    expect exchange("eve", visit).ends_with("\nGoodbye.\n")
+    close("eve")
+  }
+}
+
+test "a stranger's flood doesn't cost a seat to a player who has stopped reading" with scenarios {
+  with_server(() => {
+    gather(["ann"], "oasis")
+    flood("oasis", visits: 8)
+    expect receive("ann").last_bytes(skipped.size) == skipped
+    expect send("ann", "look") == "Here: ann. Waiting for 3 more.\n"
+
+    gather(["bob"], "oasis")
+    _ = send("bob", "say hello")
+    expect receive("ann")
+      == "bob joins the caravan 'oasis'. Here: ann, bob. Waiting for 2 more.\nbob says: hello\n"
+  })
+}
