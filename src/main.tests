@@ -468,3 +468,60 @@ test "a stranger's flood doesn't cost a seat to a player who has stopped reading
       == "bob joins the caravan 'oasis'. Here: ann, bob. Waiting for 2 more.\nbob says: hello\n"
   })
 }
+
+type Bursts = Int where 0 <= it <= 6
+
+// Something that others do while a player isn't reading.
+type Nuisance = speeches(Bursts) | silent_visits(Bursts) | pause(minutes: Bursts)
+
+// The lines that are about the journey, for as long as nobody is told anything in private.
+fn journey_news(heard: Str) -> List<Str> {
+  from_start = heard.cut_text("=== cy calls for the donkey").1 else panic("no journey began")
+  from_start.lines().filter(line => not line.contains(" says: ") and line != skipped.trim())
+}
+
+test "no flood or pause costs a player their seat or the news, and a reader hears it all" (
+  nuisances: [Nuisance; 3],
+  bursts_on_the_road: Bursts,
+) with scenarios {
+  with_server(() => {
+    gather(four)  // From here on, bob keeps up and ann doesn't read.
+    var heard = "", speeches = 0, visits = 0
+    for nuisance in nuisances {
+      match nuisance {
+        :speeches(count) => for _ in 0..count {
+          flood("well", visits: 1)
+          heard += receive("bob")
+          speeches += 58
+          visits += 1
+        }
+        :silent_visits(count) => for _ in 0..count {
+          _ = exchange("eve", "join eve\nquit\n")
+          close("eve")
+          visits += 1
+        }
+        :pause(minutes) => wait(1m * minutes)
+      }
+    }
+
+    for name in ["cy", "di"] { _ = receive(name) }
+    _ = send("cy", "start")
+    for _ in 0..bursts_on_the_road {
+      _ = exchange("cy", "say {"x".repeat(490)}\n".repeat(50))
+      _ = send("di", "pack 6 wool")
+      heard += receive("bob")
+      speeches += 50
+      wait(10s)
+    }
+
+    _ = send("di", "quit")
+    heard += receive("bob")
+    expect heard.lines().filter_map(line => line.cut_text(" says: ").1).join("")
+      == "x".repeat(490 * speeches)
+    expect heard.count("eve joins") == visits and heard.count("eve has left.") == visits
+    expect heard.ends_with("di has left.\n") and not heard.contains(skipped)
+
+    expect journey_news(receive("ann")) == journey_news(heard)
+    expect send("ann", "say back") == "ann says: back\n"
+  })
+}
