@@ -12,6 +12,9 @@ None.
 6. Nobody can hold up the game by staying silent, leaving or voting badly.
 7. On a terminal of 80 columns or more, every row that holds a player's speech begins with that
    player's name.
+8. No flood of other people's talk, joining or leaving gets me cut off, or makes me miss a journey's
+   news.
+9. If I keep up, I hear everything that's said, whole and in order.
 
 ## Other rules
 - Seats are shuffled for each journey. The first seat drives at the first fork, and so on round.
@@ -47,4 +50,10 @@ None.
   column, and any other code point as two. Each row takes as many whole words as fit. A word that's
   too long for a row of its own starts a new row, and is split between code points wherever a row is
   full. The rows of one speech arrive together, and count as one line toward the pace.
-- A connection is closed after an hour of silence, or once 64 KB is waiting to be sent to it.
+- While 32 KB or more is waiting to be sent to a player, they miss other people's speech, and the
+  notices of others joining and leaving between journeys. A speech is sent whole or not at all. In
+  place of the first thing left out, they get `Some talk was skipped, because you fell behind.`,
+  which isn't repeated while it's still waiting to be sent.
+- A journey's news, a departure during a journey and the answer to a player's own command are never
+  left out. If those bring what's waiting past 64 KB, the connection is closed.
+- A connection is closed after an hour of silence.

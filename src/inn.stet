@@ -72,6 +72,17 @@ fn Inn.tell_caravan(edit self, edit tx: Tx, caravan: Str, text: Str) {
   for member in @caravans.at(caravan).members { @mail.tell(edit tx, member.guest, text) }
 }
 
+// A member who has fallen behind misses this, unless it's their own doing.
+fn Inn.spread_talk(edit self, edit tx: Tx, caravan: Str, source: GuestId, text: Str) {
+  for member in @caravans.at(caravan).members {
+    if member.guest == source {
+      @mail.tell(edit tx, member.guest, text)
+    } else {
+      @mail.tell_talk(edit tx, member.guest, text)
+    }
+  }
+}
+
 pub fn Inn.join(edit self, edit tx: Tx, guest: GuestId, caravan_name: Str, name: Str) {
   if @places.has(guest) { fail Refusal.already_joined }
   edit caravan = @caravans.get_or_insert(caravan_name, Caravan {})
@@ -82,12 +93,13 @@ pub fn Inn.join(edit self, edit tx: Tx, guest: GuestId, caravan_name: Str, name:
   caravan.members.push(Member { guest, name })
   roll_call = caravan.roll_call()
   @places.put(guest, Place { caravan: caravan_name, name })
-  @tell_caravan(edit tx, caravan_name, "{name} joins the caravan '{caravan_name}'. {roll_call}")
+  arrival = "{name} joins the caravan '{caravan_name}'. {roll_call}"
+  @spread_talk(edit tx, caravan_name, guest, arrival)
 }
 
 pub fn Inn.say(edit self, edit tx: Tx, guest: GuestId, said: Str) {
   place = @place_of(guest)
-  @tell_caravan(edit tx, place.caravan, speech.rows(place.name, said).join("\n"))
+  @spread_talk(edit tx, place.caravan, guest, speech.rows(place.name, said).join("\n"))
 }
 
 // The seed decides the seats, the route, and the bags of those who don't pack.
@@ -205,10 +217,11 @@ pub fn Inn.leave(edit self, edit tx: Tx, guest: GuestId) {
   edit caravan = @caravans.at_to_edit(place.caravan)
   caravan.members.retain(member => member.guest != guest)
   if caravan.members.is_empty() { return @caravans.remove(place.caravan) }
-  @tell_caravan(edit tx, place.caravan, "{place.name} has left.")
 
-  edit journey = @caravans.at_to_edit(place.caravan).journey else return
+  departure = "{place.name} has left."
+  edit journey = caravan.journey else return @spread_talk(edit tx, place.caravan, guest, departure)
   var news = News()
   journey.game.leave(journey.member_seat(place.name), edit news)
+  @tell_caravan(edit tx, place.caravan, departure)
   @spread(edit tx, place.caravan, news)
 }

@@ -235,14 +235,9 @@ test "any speech arrives whole, in full rows that fit a terminal and name the sp
   parsed = command.parse(line) catch _ { return }  // Nobody hears what can't be said.
   :say(spoken) = parsed else panic("that wasn't speech")
 
-  var inn = Inn { turn_time }, tx = Tx.for_test()
   name = "b".repeat(name_size)
-  (speaker, listener) = (inn.mail.add_guest(), inn.mail.add_guest())
-  inn.join(edit tx, speaker, "well", name)
-  inn.join(edit tx, listener, "well", "ann")
-  var party = Party { inn, guests: [speaker, listener], names: [name, "ann"] }
-  for seat in 0..2 { _ = party.read(seat) }
-  party.inn.say(edit tx, speaker, spoken)
+  var party = gather([name, "ann"])
+  party.say(0, spoken)
   heard = party.read(1)
   expect party.read(0) == heard
 
@@ -263,4 +258,83 @@ test "any speech arrives whole, in full rows that fit a terminal and name the sp
   }
 
   expect unheard == ""
+}
+
+const skipped = "Some talk was skipped, because you fell behind.\n"
+
+// Leaves exactly `size` bytes waiting for the guest, and returns them as they'd be read.
+fn Party.fall_behind(edit self, seat: Seat, size: Int) -> Text {
+  var tx = Tx.for_test()
+  _ = @read(seat)
+  filler = ".".repeat(size - "\r\n".size)
+  @inn.mail.tell(edit tx, @guests[seat], filler)
+  "{filler}\n"
+}
+
+fn Party.say(edit self, seat: Seat, said: Str) {
+  var tx = Tx.for_test()
+  @inn.say(edit tx, @guests[seat], said)
+}
+
+// Seats each of `names`, in that order, in a caravan that hasn't set out.
+fn gather(names: [Str]) -> Party {
+  var party = Party { inn: Inn { turn_time }, guests: [], names: [] }, tx = Tx.for_test()
+  for seat, name in names {
+    party.guests.push(party.inn.mail.add_guest())
+    party.names.push(name)
+    party.inn.join(edit tx, party.guests[seat], "well", name)
+  }
+
+  for seat in 0..names.size { _ = party.read(seat) }
+  party
+}
+
+test "a thousand visits add just one line for a guest who is behind" {
+  var party = gather(["ann"]), tx = Tx.for_test()
+  backlog = party.fall_behind(0, 32 << 10)
+  for _ in 0..1000 {
+    stranger = party.inn.mail.add_guest()
+    party.inn.join(edit tx, stranger, "well", "eve")
+    party.inn.leave(edit tx, stranger)
+  }
+
+  expect party.read(0) == backlog + skipped
+}
+
+test "a speech is sent whole below 32 KB, and from there on not at all" {
+  var party = gather(["ann", "bob"])
+  size = each((32 << 10) - 1, 32 << 10, 64 << 10)
+  backlog = party.fall_behind(0, size)
+  party.say(1, "x".repeat(70))
+  both_rows = "bob says: {"x".repeat(69)}\nbob says: x\n"
+  expect party.read(0) == backlog + if size < 32 << 10 { both_rows } else { skipped }
+  expect party.read(1) == both_rows
+}
+
+test "a guest who is behind still hears their own joining, speech and look" {
+  var party = gather(["ann"]), tx = Tx.for_test()
+  party.guests.push(party.inn.mail.add_guest())
+  backlog = party.fall_behind(1, 32 << 10)
+  party.inn.join(edit tx, party.guests[1], "well", "bob")
+  party.say(1, "hello")
+  here = "Here: ann, bob. Waiting for 2 more.\n"
+  expect party.look(1) == "{backlog}bob joins the caravan 'well'. {here}bob says: hello\n{here}"
+}
+
+test "a trader who is behind misses talk, but no news or departure" {
+  var party = gather(["ann", "bob", "cy", "di"]), tx = Tx.for_test()
+  party.inn.start(edit tx, party.guests[0], 1)
+  for seat in 0..3 { expect party.order(seat, :pack(Goods { wool: 6 })) }
+  for seat in 0..4 { _ = party.read(seat) }
+  backlog = party.fall_behind(0, 32 << 10)
+
+  party.say(1, "hello")
+  for seat in 1..4 { expect party.read(seat) == "bob says: hello\n" }
+  expect party.order(3, :pack(Goods { wool: 6 }))
+  party.leave(2)
+
+  news = party.read(1)  // Ann's bag is the same as Bob's, so her news is too.
+  expect news.starts_with("di has decided.\n") and news.ends_with("\ncy has left.\n")
+  expect news.contains("The scale says 48 lb.\n") and news.contains("=== Fork 1")
+  expect party.read(0) == backlog + skipped + news
 }

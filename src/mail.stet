@@ -3,14 +3,36 @@
 import shared_state { Table, Tx, Visitor }
 import tasks
 
-const max_outbox_size = 64 << 10  // A guest who falls further behind than this is disconnected.
+const max_outbox_size = 64 << 10    // A guest who falls further behind than this is disconnected.
+const max_size_for_talk = 32 << 10  // One who is this far behind misses the others' talk.
+const skip_notice = "Some talk was skipped, because you fell behind."
 const line_added = tasks.Notify.new()
 
 // One connection, for as long as it's open.
 pub type GuestId = Int
 
 // If `is_last` is set, the connection ends once `text` is sent.
-pub data Outbox { text: Text = "", is_last: Bool = false }
+pub data Outbox { text: Text = "", has_skip_notice: Bool = false, is_last: Bool = false }
+
+// `text` is one or more lines, without a final line ending.
+fn Outbox.append(edit self, text: Str) { @text.add("{text.replace("\n", "\r\n")}\r\n") }
+
+fn Outbox.add(edit self, text: Str) {
+  if @is_last { return }
+  @is_last = @text.size + text.size > max_outbox_size
+  @append(if @is_last { "You fell too far behind. Goodbye." } else { text })
+}
+
+// This never ends the connection, even if the notice takes the outbox over its limit.
+fn Outbox.add_talk(edit self, text: Str) {
+  if @is_last { return }
+  if @text.size < max_size_for_talk {
+    @append(text)
+  } else if not @has_skip_notice {
+    @append(skip_notice)
+    @has_skip_notice = true
+  }
+}
 
 pub type Mail { outboxes: Table<GuestId, Outbox> = Table(), next_guest: GuestId = 0 }
 
@@ -30,13 +52,15 @@ pub fn Mail.add_guest(edit self) -> GuestId {
 
 pub fn Mail.remove_guest(edit self, guest: GuestId) { @outboxes.remove(guest) }
 
-// `text` is one or more lines, without a final line ending.
+// For what a guest mustn't miss: a journey's news, or the answer to their own command.
 pub fn Mail.tell(edit self, edit tx: Tx, guest: GuestId, text: Str) {
-  edit outbox = @outboxes.at_to_edit(guest)
-  if outbox.is_last { return }
-  outbox.is_last = outbox.text.size + text.size > max_outbox_size
-  shown = if outbox.is_last { "You fell too far behind. Goodbye." } else { text }
-  outbox.text.add("{shown.replace("\n", "\r\n")}\r\n")
+  @outboxes.at_to_edit(guest).add(text)
+  tx.wake_all(notify_for(guest))
+}
+
+// For what others can cause as often as they like. A guest who has fallen behind goes without.
+pub fn Mail.tell_talk(edit self, edit tx: Tx, guest: GuestId, text: Str) {
+  @outboxes.at_to_edit(guest).add_talk(text)
   tx.wake_all(notify_for(guest))
 }
 

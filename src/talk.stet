@@ -12,8 +12,8 @@ import ./mail { GuestId }
 
 const max_line_size = 500
 
-// A connection's lines are delayed if they come faster than this. Otherwise one player could get
-// the others cut off from a journey, by talking faster than they can receive.
+// A connection's lines are delayed if they come faster than this. Otherwise one player could drown
+// out the others, or change their move faster than the others can receive the news of it.
 const pace = BucketLimit { n: 5, per: 1s, burst: 60 }
 
 pub const options: listener.Options = listener.Options {
