@@ -525,3 +525,13 @@ test "no flood or pause costs a player their seat or the news, and a reader hear
     expect send("ann", "say back") == "ann says: back\n"
   })
 }
+
+test "a flood doesn't shorten the hour for which a player may be away" with scenarios {
+  with_server(() => {
+    gather(["ann"], "oasis")
+    flood("oasis", visits: 4)
+    wait(59m)
+    expect receive("ann").last_bytes(skipped.size) == skipped
+    expect send("ann", "look") == "Here: ann. Waiting for 3 more.\n"
+  })
+}
