@@ -56,4 +56,4 @@ None.
   which isn't repeated while it's still waiting to be sent.
 - A journey's news, a departure during a journey and the answer to a player's own command are never
   left out. If those bring what's waiting past 64 KB, the connection is closed.
-- A connection is closed after an hour of silence.
+- A connection is closed after an hour of silence, or once its socket has been full for an hour.

@@ -535,3 +535,14 @@ test "a flood doesn't shorten the hour for which a player may be away" with scen
     expect send("ann", "look") == "Here: ann. Waiting for 3 more.\n"
   })
 }
+
+test "a full socket holds a player's place for an hour, and no longer" with scenarios {
+  with_server(() => {
+    gather(["ann", "bob"], "oasis")
+    flood("oasis", visits: 4)
+    wait(59m)
+    expect send("ann", "look").contains("Here: ann, bob. Waiting for 2 more.\n")
+    wait(2m)
+    expect receive("ann") == "bob has left.\n"
+  })
+}

@@ -17,7 +17,8 @@ const max_line_size = 500
 const pace = BucketLimit { n: 5, per: 1s, burst: 60 }
 
 pub const options: listener.Options = listener.Options {
-  idle_timeout: 1h,  // Players only listen while they wait for their friends.
+  idle_timeout: 1h,   // Players only listen while they wait for their friends.
+  write_timeout: 1h,  // Others' talk can fill a socket, which mustn't shorten that hour.
   shutdown_timeout: 4s,
   files_per_connection: 0,
   memory_per_connection: 160 << 10,  // a full outbox, and another that's being sent
