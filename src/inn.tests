@@ -19,7 +19,7 @@ fn set_out(spare_bags: [Goods], route: List<Fork>, seed: u64) -> Party {
     inn.join(edit tx, guests["t{i}"], "well", "t{i}")
   }
 
-  for _, guest in guests { _ = inn.mail.take_outbox(guest) }
+  for _, guest in guests { _ = inn.deliver(guest) }
   inn.start(edit tx, guests["t0"], seed)
   edit journey = inn.caravans.at_to_edit("well").journey else panic("it has started")
   journey.game = Game(spare_bags, route, edit news)
@@ -47,9 +47,13 @@ fn Party.wait_out_turn(edit self) {
   for caravan in @inn.overdue_caravans() { @inn.time_out(edit tx, caravan) }
 }
 
-fn Party.read(edit self, seat: Seat) -> Text {
-  @inn.mail.take_outbox(@guests[seat]).text.replace("\r\n", "\n")
+fn Inn.deliver(edit self, guest: GuestId) -> Text {
+  unsent = copy @mail.outbox_of(guest).unsent
+  @mail.mark_sent(guest, unsent.size)
+  unsent.utf8_lossy().replace("\r\n", "\n")
 }
+
+fn Party.read(edit self, seat: Seat) -> Text { @inn.deliver(@guests[seat]) }
 
 fn Party.look(edit self, seat: Seat) -> Text {
   var tx = Tx.for_test()

@@ -5,33 +5,45 @@ import tasks
 
 const max_outbox_size = 64 << 10    // A guest who falls further behind than this is disconnected.
 const max_size_for_talk = 32 << 10  // One who is this far behind misses the others' talk.
-const skip_notice = "Some talk was skipped, because you fell behind."
+const skip_notice = "Some talk was skipped, because you fell behind.\r\n"
+const cut_off_notice = "You fell too far behind. Goodbye.\r\n"
 const line_added = tasks.Notify.new()
 
 // One connection, for as long as it's open.
 pub type GuestId = Int
 
-// If `is_last` is set, the connection ends once `text` is sent.
-pub data Outbox { text: Text = "", has_skip_notice: Bool = false, is_last: Bool = false }
+// Bytes stay here until the socket has taken them, so that all that's waiting is counted.
+pub type Outbox {
+  pub readonly unsent: List<u8> = [],
+  pub readonly is_last: Bool = false,  // The connection ends once `unsent` is sent.
+  notice_end: Size = 0,  // where the skip notice ends in `unsent`, or 0 if it has none
+}
 
 // `text` is one or more lines, without a final line ending.
-fn Outbox.append(edit self, text: Str) { @text.add("{text.replace("\n", "\r\n")}\r\n") }
+fn on_the_wire(text: Str) -> Text { "{text.replace("\n", "\r\n")}\r\n" }
 
-fn Outbox.add(edit self, text: Str) {
+fn Outbox.add(edit self, lines: [u8]) {
   if @is_last { return }
-  @is_last = @text.size + text.size > max_outbox_size
-  @append(if @is_last { "You fell too far behind. Goodbye." } else { text })
+  @is_last = @unsent.size + lines.size > max_outbox_size
+  @unsent.extend(if @is_last { cut_off_notice.bytes } else { lines })
 }
 
 // This never ends the connection, even if the notice takes the outbox over its limit.
-fn Outbox.add_talk(edit self, text: Str) {
+fn Outbox.add_talk(edit self, lines: [u8]) {
   if @is_last { return }
-  if @text.size < max_size_for_talk {
-    @append(text)
-  } else if not @has_skip_notice {
-    @append(skip_notice)
-    @has_skip_notice = true
+  if @unsent.size < max_size_for_talk {
+    @unsent.extend(lines)
+  } else if @notice_end == 0 {
+    @unsent.extend(skip_notice)
+    @notice_end = @unsent.size
   }
+}
+
+fn Outbox.mark_sent(edit self, size: Size) {
+  require size <= @unsent.size
+
+  @unsent.remove_range(0, size)
+  @notice_end = max(@notice_end - size, 0)
 }
 
 pub type Mail { outboxes: Table<GuestId, Outbox> = Table(), next_guest: GuestId = 0 }
@@ -54,13 +66,13 @@ pub fn Mail.remove_guest(edit self, guest: GuestId) { @outboxes.remove(guest) }
 
 // For what a guest mustn't miss: a journey's news, or the answer to their own command.
 pub fn Mail.tell(edit self, edit tx: Tx, guest: GuestId, text: Str) {
-  @outboxes.at_to_edit(guest).add(text)
+  @outboxes.at_to_edit(guest).add(on_the_wire(text))
   tx.wake_all(notify_for(guest))
 }
 
 // For what others can cause as often as they like. A guest who has fallen behind goes without.
 pub fn Mail.tell_talk(edit self, edit tx: Tx, guest: GuestId, text: Str) {
-  @outboxes.at_to_edit(guest).add_talk(text)
+  @outboxes.at_to_edit(guest).add_talk(on_the_wire(text))
   tx.wake_all(notify_for(guest))
 }
 
@@ -70,18 +82,38 @@ pub fn Mail.dismiss(edit self, edit tx: Tx, guest: GuestId, text: Str) {
   @outboxes.at_to_edit(guest).is_last = true
 }
 
-pub fn Mail.has_lines(self, guest: GuestId) -> Bool { @outboxes.at(guest).text != "" }
+pub fn Mail.outbox_of(self, guest: GuestId) -> read Outbox { @outboxes.at(guest) }
 
-pub fn Mail.take_outbox(edit self, guest: GuestId) -> Outbox {
-  replace(edit @outboxes.at_to_edit(guest), Outbox {})
+pub fn Mail.mark_sent(edit self, guest: GuestId, size: Size) {
+  @outboxes.at_to_edit(guest).mark_sent(size)
 }
 
 test "a guest who doesn't read is cut off, and the outbox stops growing" {
   var mail = Mail(), tx = Tx.for_test()
   guest = mail.add_guest()
   for _ in 0..100 { mail.tell(edit tx, guest, "x".repeat(1000)) }
-  outbox = mail.take_outbox(guest)
+  outbox = mail.outbox_of(guest)
   expect outbox.is_last
-  expect outbox.text.lines().size == 66
-  expect outbox.text.ends_with("x\r\nYou fell too far behind. Goodbye.\r\n")
+  expect outbox.unsent.utf8_lossy().lines().size == 66
+  expect outbox.unsent.ends_with("x\r\nYou fell too far behind. Goodbye.\r\n")
+}
+
+test "the skip notice isn't repeated until the last of it has been sent" {
+  news = "n".repeat(40_000)
+  var outbox = Outbox {}
+  outbox.add(".".repeat(32 << 10))
+  outbox.add_talk("first")
+  outbox.mark_sent(32 << 10)
+  outbox.add(news)
+  outbox.mark_sent(skip_notice.size - 1)
+  outbox.add_talk("second")
+  expect outbox.unsent == "\n{news}"
+
+  outbox.mark_sent(1)
+  outbox.add_talk("third")
+  expect outbox.unsent == "{news}{skip_notice}"
+
+  outbox.mark_sent(10_000)
+  outbox.add_talk("fourth")
+  expect outbox.unsent == "{news[10_000..]}{skip_notice}fourth"
 }

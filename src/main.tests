@@ -546,3 +546,15 @@ test "a full socket holds a player's place for an hour, and no longer" with scen
     expect receive("ann") == "bob has left.\n"
   })
 }
+
+test "talk stops at 32 KB waiting, even for a player with lines still to be taken" with scenarios {
+  with_server(() => {
+    gather(["ann"], "oasis")
+    _ = exchange("ann", each("", "lo", "\n".repeat(200)))
+    flood("oasis", visits: 8)
+
+    // A scene's socket holds 64 KB. The last speech may begin just under the limit.
+    in_outbox = write_bytes("ann", "", 200ms).bytes().size - (64 << 10)
+    expect 31 << 10 <= in_outbox < 33 << 10
+  })
+}

@@ -11,6 +11,7 @@ import ./inn { Inn, Shared }
 import ./mail { GuestId }
 
 const max_line_size = 500
+const piece_size = 4 << 10
 
 // A connection's lines are delayed if they come faster than this. Otherwise one player could drown
 // out the others, or change their move faster than the others can receive the news of it.
@@ -21,7 +22,7 @@ pub const options: listener.Options = listener.Options {
   write_timeout: 1h,  // Others' talk can fill a socket, which mustn't shorten that hour.
   shutdown_timeout: 4s,
   files_per_connection: 0,
-  memory_per_connection: 160 << 10,  // a full outbox, and another that's being sent
+  memory_per_connection: 160 << 10,  // a full outbox, and the copy that's being sent
   limits: tasks.Limits { cpu: :per_slice(10s), memory: 4 << 20 },
 }
 
@@ -47,8 +48,8 @@ pub fn handle_connection(edit connection: listener.Connection) {
   tell(guest.id, help.welcome)
   var reader = Reader { allowance: Bucket.full(pace, Clock.monotonic()) }
   loop {
-    outbox = shared_state.change(Shared, (inn, _) => inn.mail.take_outbox(guest.id))
-    connection.send(outbox.text)
+    outbox = shared_state.read(Shared, inn => copy inn.mail.outbox_of(guest.id))
+    deliver(edit connection, guest.id, outbox.unsent)
     if outbox.is_last { return }
 
     connection.mark_idle()  // A shutdown doesn't wait for a connection that is between lines.
@@ -57,7 +58,18 @@ pub fn handle_connection(edit connection: listener.Connection) {
   }
 }
 
-fn has_mail(guest: GuestId) -> Bool { shared_state.read(Shared, inn => inn.mail.has_lines(guest)) }
+// Sends a piece at a time and holds nothing back, so that the outbox knows how much is waiting.
+fn deliver(edit connection: listener.Connection, guest: GuestId, unsent: [u8]) {
+  for piece in unsent.chunks(piece_size) {
+    connection.send(piece)
+    connection.flush()
+    shared_state.change(Shared, (inn, _) => inn.mail.mark_sent(guest, piece.size))
+  }
+}
+
+fn has_mail(guest: GuestId) -> Bool {
+  shared_state.read(Shared, inn => not inn.mail.outbox_of(guest).unsent.is_empty())
+}
 
 // Returns none if there's no line to obey yet. Mail or a hang-up has to end every wait in here.
 fn Reader.next_line(edit self, edit connection: listener.Connection, guest: GuestId) -> List<u8>? {
@@ -93,7 +105,6 @@ fn Reader.count_line(edit self) {
 
 // If the connection ends here, the lines that were waiting are dropped.
 fn pause(edit connection: listener.Connection, guest: GuestId, delay: Duration) {
-  connection.flush()
   if listener.is_draining() { fail listener.EndReason.draining }
   if connection.wait_for(mail.notify_for(guest), delay, () => has_mail(guest)) is :peer_closed {
     fail listener.EndReason.closed
