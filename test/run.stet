@@ -1,4 +1,4 @@
-// Plays many full caravans at once against the built server, over real sockets.
+// Plays many full caravans at once against the built server, over real sockets, and floods another.
 import exec
 import net
 import settings
@@ -61,6 +61,47 @@ fn play(port: net.Port, caravan: Int, seat: Int) -> Int {
   balks
 }
 
+const visits = 300
+const speeches = 58
+const speech_size = 490
+
+fn read_until(edit server: listener.Connection, wanted: Str) {
+  loop {
+    if server.read_line(1000) == wanted { return }
+  }
+}
+
+// Ann stops reading and Bob keeps up, while a stranger keeps joining, talking and quitting.
+fn flood(port: net.Port) {
+  (ann_socket, bob_socket) = (net.connect("127.0.0.1", port), net.connect("127.0.0.1", port))
+  var ann = listener.wrap_outgoing(ann_socket.id(), 30s)
+  var bob = listener.wrap_outgoing(bob_socket.id(), 30s)
+  ann.send("join ann oasis\n")
+  read_until(edit ann, "ann joins the caravan 'oasis'. Here: ann. Waiting for 3 more.")
+  bob.send("join bob oasis\n")
+  read_until(edit bob, "bob joins the caravan 'oasis'. Here: ann, bob. Waiting for 2 more.")
+
+  for _ in 0..visits {
+    socket = net.connect("127.0.0.1", port)
+    var eve = listener.wrap_outgoing(socket.id(), 30s), heard = 0
+    eve.send("join eve oasis\n{"say {"x".repeat(speech_size)}\n".repeat(speeches)}quit\n")
+    read_until(edit eve, "Goodbye.")
+    loop {
+      line = bob.read_line(1000)
+      if line == "eve has left." { break }
+      if line.strip_prefix("eve says: ") is some(said) { heard += said.size }
+    }
+
+    if heard != speeches * speech_size { panic("bob heard only {heard} letters of a visit") }
+  }
+
+  read_until(edit ann, "Some talk was skipped, because you fell behind.")
+  ann.send("look\n")
+  read_until(edit ann, "Here: ann, bob. Waiting for 2 more.")
+  bob.send("say hello\n")
+  read_until(edit ann, "bob says: hello")
+}
+
 fn main() {
   program = Env.get("PROGRAM") else panic("PROGRAM isn't set")
   port = settings.port("PORT") else panic("PORT isn't set")
@@ -74,6 +115,7 @@ fn main() {
   })
 
   if balks.sum() == 0 { panic("no donkey ever balked") }
+  flood(port)
 
   // On Windows, :term is a kill.
   stopped = exec.stop(server, :term, 10s)
