@@ -18,18 +18,42 @@ pub type Outbox {
   pub readonly is_last: Bool = false,  // The connection ends once `unsent` is sent.
   notice_end: Size = 0,  // where the skip notice ends in `unsent`, or 0 if it has none
 }
+  claim @notice_end <= @unsent.size
+
+  // What's left of the notice is really there. Its start may have been sent.
+  claim @unsent[..@notice_end].ends_with(skip_notice)
+    or skip_notice.bytes.ends_with(@unsent[..@notice_end])
 
 // `text` is one or more lines, without a final line ending.
 fn on_the_wire(text: Str) -> Text { "{text.replace("\n", "\r\n")}\r\n" }
 
 fn Outbox.add(edit self, lines: [u8]) {
+  // Nothing is left out, unless it would take what's waiting past 64 KB.
+  claim @is_last == (old @is_last or old @unsent.size + lines.size > 65_536)
+  claim if not @is_last { @unsent == old @unsent + lines }
+  claim @unsent.starts_with(old @unsent) and @notice_end == old @notice_end
+
   if @is_last { return }
   @is_last = @unsent.size + lines.size > max_outbox_size
   @unsent.extend(if @is_last { cut_off_notice.bytes } else { lines })
 }
 
-// This never ends the connection, even if the notice takes the outbox over its limit.
 fn Outbox.add_talk(edit self, lines: [u8]) {
+  // Talk never ends a connection, even if the notice takes the outbox over its limit.
+  claim @is_last == old @is_last
+
+  // A guest who keeps up gets all of it. One who is behind gets none, and has one notice waiting.
+  spec is_behind = old @unsent.size >= 32_768
+  claim if not @is_last and not is_behind {
+    @unsent == old @unsent + lines and @notice_end == old @notice_end
+  }
+
+  claim if not @is_last and is_behind and old @notice_end == 0 {
+    @unsent == old @unsent + skip_notice.bytes and @notice_end == @unsent.size
+  }
+
+  claim if @is_last or (is_behind and old @notice_end > 0) { self == old self }
+
   if @is_last { return }
   if @unsent.size < max_size_for_talk {
     @unsent.extend(lines)
@@ -41,6 +65,8 @@ fn Outbox.add_talk(edit self, lines: [u8]) {
 
 fn Outbox.mark_sent(edit self, size: Size) {
   require size <= @unsent.size
+  claim @unsent == (old @unsent)[size..] and @is_last == old @is_last
+  claim (@notice_end == 0) == (size >= old @notice_end)
 
   @unsent.remove_range(0, size)
   @notice_end = max(@notice_end - size, 0)
