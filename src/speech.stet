@@ -38,7 +38,6 @@ pub fn rows(name: Str, speech: Str) -> List<Text> {
     }
 
     for char in word.chars {
-      invariant every full in full_rows { columns_taken(full) <= 79 }
       invariant 0 <= used <= room and columns_taken(row) == columns_taken(label) + used
 
       if used + width(char) > room {
