@@ -54,7 +54,7 @@ None.
   notices of others joining and leaving between journeys. A speech is sent whole or not at all. In
   place of the first thing left out, they get `Some talk was skipped, because you fell behind.`,
   which isn't repeated while it's still waiting to be sent.
-- What's waiting is whatever the socket hasn't taken yet, counted as it goes in pieces of 4 KB.
+- What's waiting is whatever the connection's buffers haven't taken yet, in pieces of 4 KB.
 - A journey's news, a departure during a journey and the answer to a player's own command are never
   left out. If those bring what's waiting past 64 KB, the connection is closed.
 - A connection is closed after an hour of silence, or once its socket has been full for an hour.

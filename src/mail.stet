@@ -12,7 +12,7 @@ const line_added = tasks.Notify.new()
 // One connection, for as long as it's open.
 pub type GuestId = Int
 
-// Bytes stay here until the socket has taken them, so that all that's waiting is counted.
+// Bytes stay here until the connection has taken them, so that all that's waiting is counted.
 pub type Outbox {
   pub readonly unsent: List<u8> = [],
   pub readonly is_last: Bool = false,  // The connection ends once `unsent` is sent.

@@ -58,11 +58,11 @@ pub fn handle_connection(edit connection: listener.Connection) {
   }
 }
 
-// Sends a piece at a time and holds nothing back, so that the outbox knows how much is waiting.
+// Sends a piece at a time, so that the outbox knows how much is waiting. It doesn't flush, since
+// after a hang-up that would end the connection before the guest's last lines were obeyed.
 fn deliver(edit connection: listener.Connection, guest: GuestId, unsent: [u8]) {
   for piece in unsent.chunks(piece_size) {
     connection.send(piece)
-    connection.flush()
     shared_state.change(Shared, (inn, _) => inn.mail.mark_sent(guest, piece.size))
   }
 }
@@ -105,6 +105,7 @@ fn Reader.count_line(edit self) {
 
 // If the connection ends here, the lines that were waiting are dropped.
 fn pause(edit connection: listener.Connection, guest: GuestId, delay: Duration) {
+  connection.flush()
   if listener.is_draining() { fail listener.EndReason.draining }
   if connection.wait_for(mail.notify_for(guest), delay, () => has_mail(guest)) is :peer_closed {
     fail listener.EndReason.closed

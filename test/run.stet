@@ -102,6 +102,25 @@ fn flood(port: net.Port) {
   read_until(edit ann, "bob says: hello")
 }
 
+// A reply to a closed socket fails, and that mustn't lose the lines that came before the hang-up.
+fn part_in_haste(port: net.Port) {
+  (ann_socket, bob_socket) = (net.connect("127.0.0.1", port), net.connect("127.0.0.1", port))
+  var ann = listener.wrap_outgoing(ann_socket.id(), 30s)
+  var bob = listener.wrap_outgoing(bob_socket.id(), 30s)
+  ann.send("join ann dune\n")
+  read_until(edit ann, "ann joins the caravan 'dune'. Here: ann. Waiting for 3 more.")
+  bob.send("join bob dune\n")
+  arrival = "bob joins the caravan 'dune'. Here: ann, bob. Waiting for 2 more."
+  read_until(edit bob, arrival)
+  read_until(edit ann, arrival)
+
+  bob.send("say bye\n".repeat(8))
+  Net.close(bob_socket)
+  for count in 0..8 {
+    if ann.read_line(1000) != "bob says: bye" { panic("ann heard only {count} of 8 speeches") }
+  }
+}
+
 fn main() {
   program = Env.get("PROGRAM") else panic("PROGRAM isn't set")
   port = settings.port("PORT") else panic("PORT isn't set")
@@ -116,6 +135,7 @@ fn main() {
 
   if balks.sum() == 0 { panic("no donkey ever balked") }
   flood(port)
+  part_in_haste(port)
 
   // On Windows, :term is a kill.
   stopped = exec.stop(server, :term, 10s)
