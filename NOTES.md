@@ -1,7 +1,10 @@
 # Notes
 
 ## Open questions about the spec
-None.
+- Should a changed move be left out for a player who has fallen behind? Each `bob has decided.` or
+  `bob declares` is a journey's news, so here it never is. Traders who keep changing their moves can
+  therefore still get a player who isn't reading cut off. After a flood of talk, six of them did it
+  in under two minutes.
 
 ## Rules that must always hold
 1. The weight that I hear is exactly the cargo plus the water in it.

@@ -29,6 +29,9 @@ Speech comes in rows that each begin with the speaker's name, as in `bob says: `
 pass for the server's word. The server can't know a terminal's width, so this protects terminals of
 80 columns or more. If your own half-typed line is on the screen, it takes up some of those columns.
 
+If you fall 32 KB behind, you miss others' talk until you catch up, and are told so. A journey's
+news and your own answers are never left out, but if they put you over 64 KB behind, you're cut off.
+
 There are no passwords, and anyone who knows a caravan's name can join it. The server never lists
 caravans, so to keep strangers out, choose a name that's hard to guess, of up to 16 letters or
 digits.
@@ -62,8 +65,8 @@ print on ties, silence and leaving.
 
 ## How sure we are
 
-The proofs are about one game and the events that it reports, whether as news or for `look`. They
-stop where the inn matches a connection to its seat, and sends each event as a line of text.
+Most of the proofs are about one game and the events that it reports, whether as news or for `look`.
+They stop where the inn matches a connection to its seat, and sends each event as a line of text.
 
 **Proved,** for every game:
 - **Weight.** Every reading of the scale, and the load given at a balk, is exactly the cargo plus
@@ -95,7 +98,18 @@ stop where the inn matches a connection to its seat, and sends each event as a l
   accepted exactly when it's of the kind that's wanted, with six items in a pack and no vote for an
   opened bag. A turn ends when everyone has moved or left, or when the game is told that time is up.
 
+**Proved,** of talk:
+- **Rows.** Each row that a speech is broken into begins with the speaker's name and `says:`, and is
+  at most 79 columns, counting one for an ASCII character and two for any other.
+- **Falling behind.** Adding talk to a player's outbox never cuts them off. With under 32 KB
+  waiting, it's added whole, at the end. Otherwise none of it is, and the line about skipped talk is
+  added unless it's still waiting. Anything else is added whole, unless it would take them past
+  64 KB, which cuts them off.
+
 **Only tested:**
+- That the rows hold the whole speech, are filled as NOTES.md says, and are what listeners are sent.
+- Which lines count as talk, and that a player who stops reading in a flood keeps their seat and
+  gets all the news, while one who keeps up hears everything.
 - Which items are thrown out and that no more go than have to.
 - That no news is left out, such as a new weight, and the details that aren't listed above, such as
   who is said to have paid. Random games check all that each seat hears and sees, after every step,
