@@ -1,10 +1,9 @@
 # Notes
 
 ## Open questions about the spec
-- Should a changed move be left out for a player who has fallen behind? Each `bob has decided.` or
-  `bob declares` is a journey's news, so here it never is. Traders who keep changing their moves can
-  therefore still get a player who isn't reading cut off. After a flood of talk, six of them did it
-  in under two minutes.
+- Should practice be kept out of the default caravan? One person can now take `well` on the road
+  with computer traders. Until that journey ends, a plain `join NAME` is refused, with the advice to
+  name another caravan.
 
 ## Rules that must always hold
 1. The weight that I hear is exactly the cargo plus the water in it.
@@ -15,15 +14,22 @@
 6. Nobody can hold up the game by staying silent, leaving or voting badly.
 7. On a terminal of 80 columns or more, every row that holds a player's speech begins with that
    player's name.
-8. No flood of other people's talk, joining or leaving gets me cut off, or makes me miss a journey's
-   news.
+8. No flood of other people's talk, joining, leaving, hiring, dismissing or changed moves gets me
+   cut off, or makes me miss a journey's news.
 9. If I keep up, I hear everything that's said, whole and in order.
+10. A computer trader never cheats. Its moves depend only on its own luck and on what a person in
+    its seat would have been told, never on my hidden bag, my secret move or the forks ahead.
+11. A computer trader always makes one legal move, and never keeps me waiting or costs me my turn.
+    Its bag is as secret as mine.
+12. A computer trader never keeps a person out of a seat between journeys.
 
 ## Other rules
 - Seats are shuffled for each journey. The first seat drives at the first fork, and so on round.
 - A tied vote goes to the driver's choice, or else to that of the next trader who backed one of the
   tied. Votes are secret until the turn ends, and then everyone sees who voted for what.
 - A move can be changed until the turn ends, which is when everyone has moved or time is up.
+  Others hear `bob has decided.` only for Bob's first move of a turn. His first declaration at a
+  fork is news, and any later one there is talk. He always gets his own answer.
 - When time is up, a trader who hasn't packed carries a random bag. With no votes, the donkey takes
   the ford, and the bag that's opened is the first unopened one from the driver's.
 - A declaration is the whole bag, so a partial truth is a lie. It counts for one fork, and making
@@ -37,8 +43,8 @@
 - A bag is opened at most once at a fork. You may vote for your own, and pay yourself nothing.
 - Items are thrown out by their weight with water, and the cheapest first among equals. A bag is cut
   down to its share even if less would have satisfied the donkey.
-- Each fork's limits are drawn at random, for each bag: 14 to 19 lb for the ford and the bridge, and
-  12 to 17 for the climb, less 1 lb for each fork already passed. A toll is 1 to 3 coins.
+- Each fork's limits are drawn at random, for each bag: 19 to 24 lb for the ford, 14 to 19 for the
+  bridge and 12 to 17 for the climb, less 1 lb for each fork already passed. A toll is 1 to 3 coins.
 - Purses start at 0 and may go below it. Traders who tie for the most coins share the win.
 - A trader who leaves or is cut off can't come back to that journey or win it. Their bag stays on
   the donkey, a move that they had made still counts, and the others play on, however few.
@@ -53,11 +59,35 @@
   column, and any other code point as two. Each row takes as many whole words as fit. A word that's
   too long for a row of its own starts a new row, and is split between code points wherever a row is
   full. The rows of one speech arrive together, and count as one line toward the pace.
-- While 32 KB or more is waiting to be sent to a player, they miss other people's speech, and the
-  notices of others joining and leaving between journeys. A speech is sent whole or not at all. In
-  place of the first thing left out, they get `Some talk was skipped, because you fell behind.`,
-  which isn't repeated while it's still waiting to be sent.
+- While 32 KB or more is waiting to be sent to a player, they miss other people's speech and changed
+  declarations. Between journeys, they miss the notices of others joining, leaving, hiring and
+  dismissing, and of a seat given up to someone else. A speech is sent whole or not at all. In place
+  of the first thing left out, they get `Some talk was skipped, because you fell behind.`, which
+  isn't repeated while it's still waiting to be sent.
 - What's waiting is whatever the connection's buffers haven't taken yet, in pieces of 4 KB.
 - A journey's news, a departure during a journey and the answer to a player's own command are never
   left out. If those bring what's waiting past 64 KB, the connection is closed.
 - A connection is closed after an hour of silence, or once its socket has been full for an hour.
+
+### Computer traders
+- Between journeys, any member may hire 1 to 6, or dismiss one, whoever hired it. A hire that would
+  pass seven traders is refused whole. People can't be dismissed.
+- Each takes the first of `bot1`, `bot2` and so on that's free in the caravan. They count toward the
+  four needed, and stay for the next journey. The roll call lists them in the order of hiring.
+- When a person joins a full caravan, the one hired last gives up its seat. A refused join changes
+  nothing, and a computer trader's name is taken even if it would be the one to go.
+- When the last person leaves, the caravan ends, along with any journey.
+- They move as each turn begins, in seat order, just after its prompt and time line. They never talk
+  or change a move. They drive, pay, and can win like anyone.
+- Each draws two bags for a journey, and packs the first. A drawn bag has 2, 3 or 4 salt, and each
+  other item is a sponge, wool or a pot, all with even odds.
+- If the second bag is lighter when dry, it declares that bag, as the roads so far would have left
+  it. Otherwise, or once its own bag has been opened on this journey, it tells the truth.
+- It votes for the road after which its bag would be worth most, less any toll. Where the load is
+  over a road's limit, it assumes that its own bag is cut down first. Ties go to the ford, then the
+  bridge.
+- At a balk, among the others' bags that may be opened, it draws evenly from those whose declaration
+  is missing, or can't be true given six items packed, the roads taken and that bag's earlier
+  openings. Failing those, it draws in proportion to declared weight, water included. It then passes
+  over any bag that it knows, from an earlier opening and the roads since, to be within its share.
+  With none left, it votes for its own.
