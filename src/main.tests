@@ -157,7 +157,7 @@ test "leaving something out of a declaration is fined, as the rules warn" with s
     expect send("bob", "rules").contains("leaving something out is fined as a lie.\n")
     _ = all_send(four, "pack 5 salt 1 pot")
     _ = all_send(four, "declare 5 salt")
-    _ = all_send(four, "vote ford")
+    _ = all_send(four, "vote bridge")
     expect all_send(four, "open bob").contains("bob LIED (declaring 5 salt), and pays 2 coins")
   })
 }

@@ -27,7 +27,7 @@ pub fn draw_route(edit rng: Rng) -> List<Fork> {
   var route = List<Fork>()
   for tiredness in 0..fork_count {
     route.push(Fork {
-      ford: rng.between(14, 19) - tiredness,
+      ford: rng.between(19, 24) - tiredness,
       bridge: rng.between(14, 19) - tiredness,
       climb: rng.between(12, 17) - tiredness,
       toll: u8(rng.between(1, 3)),
@@ -42,4 +42,14 @@ test "every road lets each bag keep something" (seed: u64) {
   route = draw_route(edit rng)
   expect route.size == 4
   expect route.all(fork => Road.all.all(road => fork.share(road) >= 9))
+}
+
+test "each road's limits cover their whole range, which falls by a pound at each fork" {
+  var rng = random.new(1)
+  routes = List.filled_by(200, _ => draw_route(edit rng))
+  (road, least) = each((Road.ford, 19), (Road.bridge, 14), (Road.climb, 12))
+  for passed in 0..4 {
+    shares = Set.of(routes.map(route => route[passed].share(road) + passed))
+    expect shares.keys().sorted() == List.filled_by(6, extra => least + extra)
+  }
 }
