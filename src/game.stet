@@ -159,13 +159,14 @@ pub fn Game.play(edit self, seat: Seat, move: Move, edit news: News) {
 
   if @refusal(move) is some(refusal) { fail refusal }
 
+  is_change = @traders[seat].move is not none
   @traders[seat].move = move
   if move is :declare(goods) {
     @traders[seat].declared = goods
-    @announce(:declared(seat, goods), edit news)
+    @announce(if is_change { :redeclared(seat, goods) } else { :declared(seat, goods) }, edit news)
   } else {
     @tell(:only(seat), :noted(move), edit news)
-    @tell(:all_but(seat), :moved(seat), edit news)
+    if not is_change { @tell(:all_but(seat), :moved(seat), edit news) }
   }
 
   if @awaited().is_empty() { @end_turn(edit news) }

@@ -194,8 +194,14 @@ fn Inn.spread(edit self, edit tx: Tx, caravan_name: Str, news: News) {
   edit caravan = @caravans.at_to_edit(caravan_name)
   edit journey = caravan.journey else panic("news only comes from a journey")
   for member in caravan.members {
-    for event in news.heard_by(journey.member_seat(member.name)) {
-      @mail.tell(edit tx, member.guest, story.tell(event, journey.names))
+    seat = journey.member_seat(member.name)
+    for event in news.heard_by(seat) {
+      text = story.tell(event, journey.names)
+      if event is :redeclared(speaker, _) and speaker != seat {
+        @mail.tell_talk(edit tx, member.guest, text)
+      } else {
+        @mail.tell(edit tx, member.guest, text)
+      }
     }
   }
 

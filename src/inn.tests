@@ -342,3 +342,50 @@ test "a trader who is behind misses talk, but no news or departure" {
   expect news.contains("The scale says 48 lb.\n") and news.contains("=== Fork 1")
   expect party.read(0) == backlog + skipped + news
 }
+
+// Ann, Bob, Cy and Di have been asked to pack, and have read that.
+fn four_on_the_road() -> Party {
+  var party = gather(["ann", "bob", "cy", "di"]), tx = Tx.for_test()
+  party.inn.start(edit tx, party.guests[0], 1)
+  for seat in 0..4 { _ = party.read(seat) }
+  party
+}
+
+test "the others hear of only the first secret move, and a changed declaration is talk" {
+  var party = four_on_the_road()
+  for _ in 0..3 { expect party.order(1, :pack(Goods { wool: 6 })) }
+  expect party.read(1) == "You pack 6 wool.\n".repeat(3)
+  for seat in [0, 2, 3] { expect party.read(seat) == "bob has decided.\n" }
+
+  for seat in [0, 2, 3] { expect party.order(seat, :pack(Goods { wool: 6 })) }
+  for seat in 0..4 { _ = party.read(seat) }
+  backlog = party.fall_behind(0, 32 << 10)
+  expect party.order(1, :declare(Goods { wool: 6 }))
+  expect party.order(1, :declare(Goods { pots: 6 }))
+  for seat in 1..4 {
+    expect party.read(seat) == "bob declares 6 wool.\nbob declares 6 pots.\n"
+  }
+
+  expect party.read(0) == backlog + "bob declares 6 wool.\n" + skipped
+  expect party.look(0).contains("\n  bob     0      decided   6 pots\n")
+}
+
+test "a flood of changed moves adds one line for a guest who is behind, and each is answered" {
+  var party = four_on_the_road()
+  turns: List<(Order, Text, Text)> = [
+    (:pack(Goods { salt: 6 }), "You pack 6 salt.\n", "bob has decided.\n"),
+    (:declare_truth, "bob declares 6 salt.\n", "bob declares 6 salt.\n{skipped}"),
+    (:vote(:climb), "You vote for the climb.\n", "bob has decided.\n"),
+    (:open("cy"), "You vote to open cy's bag.\n", "bob has decided.\n"),
+    (:open("di"), "You vote to open di's bag.\n", "bob has decided.\n"),
+  ]
+
+  for (order, answer, overheard) in turns {
+    backlog = party.fall_behind(0, 32 << 10)
+    _ = party.fall_behind(1, 32 << 10)
+    for _ in 0..100 { expect party.order(1, order) }
+    expect party.read(0) == backlog + overheard
+    expect party.read(1) == backlog + answer.repeat(100)
+    for seat in [0, 2, 3] { expect party.order(seat, order) }
+  }
+}

@@ -31,8 +31,9 @@ pub type Event =
   | asked_for_road
   | asked_for_bag(List<Suspect>, share: Int)
   | noted(Move)  // your own secret move
-  | moved(Seat)  // someone else's
+  | moved(Seat)  // someone else's first in this turn
   | declared(Seat, Goods)
+  | redeclared(Seat, Goods)  // at the same fork
   | timed_out(late: List<Seat>)
   | standings(List<Standing>)  // one for each seat
   | weighed(pounds: Int)

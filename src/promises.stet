@@ -278,7 +278,8 @@ spec fn is_public(game: Game, event: Event) -> Bool {
     :weighed(_) | :balked(_, _, _) | :fork_reached(_, _, _) | :crossed(_) => true
 
     // These hold only what was declared.
-    :declared(seat, goods) => seat < game.traders.size and game.traders[seat].declared == goods
+    :declared(seat, goods) | :redeclared(seat, goods) =>
+      seat < game.traders.size and game.traders[seat].declared == goods
     :standings(standings) => standings.size == game.traders.size
       and every seat, trader in game.traders {
         standings[seat].declared == trader.declared and standings[seat].purse == trader.purse

@@ -164,14 +164,18 @@ pub fn Referee.allows(self, move: Move) -> Bool {
 }
 
 pub fn Referee.play(edit self, seat: Size, move: Move) {
+  is_first = @players[seat].move is none
   @players[seat].move = move
   if move is :pack(goods) { @players[seat].heap = heap_of(goods) }
   if move is :declare(goods) {
-    @players[seat].declared = goods
-    @tell_all([:declared(seat, goods)])
+    match replace(edit @players[seat].declared, goods) {
+      none => @tell_all([:declared(seat, goods)])
+      some(_) => @tell_all([:redeclared(seat, goods)])
+    }
   } else {
     for edit player in @players {
-      player.heard.push(if player.seat == seat { :noted(move) } else { :moved(seat) })
+      if player.seat == seat { player.heard.push(:noted(move)) }
+      if player.seat != seat and is_first { player.heard.push(:moved(seat)) }
     }
   }
 

@@ -20,7 +20,7 @@ pub fn tell(event: Event, names: [Text]) -> Text {
     :asked_for_bag(suspects, share) => suspect_list(suspects, share, names)
     :noted(move) => own_move(move, names)
     :moved(seat) => "{names[seat]} has decided."
-    :declared(seat, goods) => "{names[seat]} declares {items(goods)}."
+    :declared(seat, goods) | :redeclared(seat, goods) => "{names[seat]} declares {items(goods)}."
     :timed_out(late) => "Time is up for {name_list(late, names)}."
     :standings(standings) => standing_list(standings, names)
     :weighed(pounds) => "The scale says {pounds} lb."

@@ -14,7 +14,7 @@ const max_line_size = 500
 const piece_size = 4 << 10
 
 // A connection's lines are delayed if they come faster than this. Otherwise one player could drown
-// out the others, or change their move faster than the others can receive the news of it.
+// out the others.
 const pace = BucketLimit { n: 5, per: 1s, burst: 60 }
 
 pub const options: listener.Options = listener.Options {
