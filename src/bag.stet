@@ -1,5 +1,6 @@
 // One trader's bag: what it weighs, what the road does to it, and what it fetches.
 import random { Rng }
+import ./road { Road }
 
 pub const bag_size = 6
 
@@ -145,6 +146,17 @@ pub fn Bag.dry_out(edit self) {
 }
 
 pub fn Bag.jolt(edit self) { @goods.pots = less_a_quarter(@goods.pots) }
+
+pub fn Bag.travel(edit self, road: Road) {
+  match road {
+    :ford => @soak()
+    :bridge => @air()
+    :climb => {
+      @dry_out()
+      @jolt()
+    }
+  }
+}
 
 // Throws items out until the bag weighs no more than `share`, and returns them. The heaviest go
 // first, counting their water, and of those the cheapest.

@@ -62,16 +62,7 @@ pub fn Donkey.balks(self, fork: Fork, road: Road) -> Bool {
 pub fn Donkey.cross(edit self, road: Road) {
   claim has_taken(old self, road, self)
 
-  for edit bag in @bags {
-    match road {
-      :ford => bag.soak()
-      :bridge => bag.air()
-      :climb => {
-        bag.dry_out()
-        bag.jolt()
-      }
-    }
-  }
+  for edit bag in @bags { bag.travel(road) }
 }
 
 // Returns what was thrown out of that seat's bag.
