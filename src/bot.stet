@@ -4,21 +4,25 @@ import random { Rng }
 import ./bag { Bag, Good, Goods, bag_size }
 import ./donkey { Seat }
 import ./news { Event, Move }
+import ./road { Fork, Road }
 
 pub type Bot {
   pub readonly seat: Seat,
+  bag_count: Size,
   luck: Rng,
   packing: Goods,
   cover: Bag?,  // what it declares in place of the truth
 
   // These are as it last heard them.
   bag: Bag = Bag(Goods {}),
+  load: Int = 0,
+  fork: Fork? = none,
 }
 
-pub fn Bot.new(seat: Seat, seed: u64) -> Bot {
+pub fn Bot.new(seat: Seat, bag_count: Size, seed: u64) -> Bot {
   var luck = random.new(seed)
   (first, second) = (draw_bag(edit luck), draw_bag(edit luck))
-  Bot { seat, luck, packing: first, cover: cover_for(first, second) }
+  Bot { seat, bag_count, luck, packing: first, cover: cover_for(first, second) }
 }
 
 fn draw_bag(edit luck: Rng) -> Goods {
@@ -42,11 +46,27 @@ pub fn Bot.hear(edit self, event: Event) -> Move? uses nothing {
   match event {
     :asked_to_pack => return :pack(@packing)
     :asked_to_declare => return :declare((@cover else @bag).goods)
+    :asked_for_road => return :vote(@best_road(@fork else panic("the signpost comes first")))
     :own_bag(bag) => @bag = bag
+    :weighed(pounds) => @load = pounds
+    :fork_reached(_, fork, _) => @fork = fork
     :crossed(road) => if edit @cover is some(cover) { cover.travel(road) }
     :opened(opening) => if opening.suspect.seat == @seat { @cover = none }
     else => {}
   }
 
   none
+}
+
+// Ties go to the ford, then the bridge.
+fn Bot.best_road(self, fork: Fork) -> Road {
+  Road.all.min_by(road => -@worth_after(fork, road)) else panic("there are three roads")
+}
+
+// If the donkey would balk, this assumes that its own bag is cut down.
+fn Bot.worth_after(self, fork: Fork, road: Road) -> Int {
+  var bag = copy @bag
+  if @load > fork.limit(road, @bag_count) { _ = bag.cut_down(fork.share(road)) }
+  bag.travel(road)
+  bag.value() - if road is :bridge { fork.toll } else { 0 }
 }

@@ -1,8 +1,8 @@
 import ./news { Opening, Suspect }
 
-// It sits in seat 0.
+// It has the first of four seats.
 fn having_drawn(first: Goods, second: Goods) -> Bot {
-  Bot { ..Bot(0, 1), packing: first, cover: cover_for(first, second) }
+  Bot { ..Bot(0, 4, 1), packing: first, cover: cover_for(first, second) }
 }
 
 fn Bot.learn(edit self, events: List<Event>) {
@@ -65,4 +65,25 @@ test "it tells the truth if its second bag is no lighter" {
   forded = Goods { salt: 1, wool: 4 }
   bot.learn([:crossed(:ford), :own_bag(Bag(forded, :soaked))])
   expect bot.hear(:asked_to_declare) == :declare(forded)
+}
+
+// What each road is worth to it, and its vote. The limits are for the whole donkey.
+fn weigh_up(goods: Goods, load: Int, limits: [Int; 3], toll: u8) -> (List<Int>, Road) {
+  fork = Fork { ford: limits[0] / 4, bridge: limits[1] / 4, climb: limits[2] / 4, toll }
+  var bot = having_drawn(goods, Goods { salt: 2, sponges: 4 })
+  bot.learn([:weighed(load), :fork_reached(1, fork, 0), :own_bag(Bag(goods))])
+  some(:vote(vote)) = bot.hear(:asked_for_road) else panic("it didn't vote")
+  (Road.all.map(road => bot.worth_after(fork, road)), vote)
+}
+
+test weigh_up {
+  Goods { salt: 3, sponges: 3 }, 66, [80, 56, 68], 2 => ([45, 43, 57], :climb)
+  Goods { salt: 3, sponges: 3 }, 66, [80, 56, 48], 2 => ([45, 43, 45], :ford)
+  Goods { salt: 3, sponges: 3 }, 66, [80, 68, 48], 2 => ([45, 55, 45], :bridge)
+
+  // A load that's exactly at the limit isn't cut down, even if its own bag is over its share.
+  Goods { salt: 3, sponges: 3 }, 48, [80, 68, 48], 2 => ([45, 55, 57], :climb)
+
+  // The bridge wins a tie with the climb.
+  Goods { salt: 3, sponges: 3 }, 66, [80, 68, 68], 0 => ([45, 57, 57], :bridge)
 }
