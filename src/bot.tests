@@ -87,3 +87,85 @@ test weigh_up {
   // The bridge wins a tie with the climb.
   Goods { salt: 3, sponges: 3 }, 66, [80, 68, 68], 0 => ([45, 57, 57], :bridge)
 }
+
+const ann = 1
+const bob = 2
+const cy = 3
+
+// Its votes at many balks on the far side of a ford, where a share is 15 lb. Its own bag may be
+// opened, and so may those that are listed with their declarations.
+fn Bot.votes_at_balks(edit self, declarations: List<(Seat, Goods?)>) -> List<Seat> {
+  suspects = [Suspect { seat: 0, declared: none }] + declarations.map(((seat, declared)) => {
+    Suspect { seat, declared: declared.map(goods => Bag(goods, :soaked)) }
+  })
+
+  List.filled_by(4000, _ => {
+    some(:open(seat)) = @hear(:asked_for_bag(suspects, 15)) else panic("it didn't vote")
+    seat
+  })
+}
+
+// `odds` has one for each seat, and a seat with 0 must get no votes at all.
+fn are_shared(votes: [Seat], odds: [Int; 4]) -> Bool {
+  [0, ann, bob, cy].all(seat => {
+    hits = votes.count(vote => vote == seat)
+    (hits == 0) == (odds[seat] == 0) and has_odds(hits, votes.size, odds[seat], odds.sum())
+  })
+}
+
+const likely: List<(Seat, Goods?)> = [(ann, Goods { salt: 3, wool: 2 }), (bob, Goods { salt: 4 })]
+
+test "it draws evenly from the declarations that are missing or can't be true" {
+  var bot = Bot(0, 4, 1)
+  bot.learn([:crossed(:ford)])
+  (six_salt, four_salt) = (Goods { salt: 6 }, Goods { salt: 4 })
+  one_liar = bot.votes_at_balks([(ann, six_salt), (bob, four_salt), (cy, Goods { wool: 6 })])
+  expect are_shared(one_liar, [0, 1, 0, 0])
+
+  one_silent_too = bot.votes_at_balks([(ann, six_salt), (bob, four_salt), (cy, none)])
+  expect are_shared(one_silent_too, [0, 1, 0, 1])
+}
+
+test "if every declaration could be true, it draws by declared weight, water included" {
+  var bot = Bot(0, 4, 1)
+  bot.learn([:crossed(:ford)])
+  expect are_shared(bot.votes_at_balks(likely + [(cy, Goods { wool: 6 })]), [0, 20, 16, 24])
+}
+
+test "it remembers an opened bag, and votes for its own once the rest are known to be light" {
+  var bot = Bot(0, 4, 1)
+  bot.learn([opening_of(cy, Bag(Goods { salt: 6 }), Goods { salt: 2 }), :crossed(:ford)])
+  expect are_shared(bot.votes_at_balks(likely + [(cy, Goods { salt: 4 })]), [0, 0, 0, 1])
+  expect are_shared(bot.votes_at_balks(likely + [(cy, Goods { salt: 3 })]), [0, 20, 16, 0])
+  expect are_shared(bot.votes_at_balks([(cy, Goods { salt: 3 })]), [1, 0, 0, 0])
+}
+
+test "an opened bag is passed over at exactly its share, but not once water takes it over" {
+  (at_share, over) = (Goods { sponges: 3 }, Goods { wool: 4 })
+  var bot = Bot(0, 4, 1)
+  bot.learn([opening_of(bob, Bag(at_share)), opening_of(cy, Bag(over)), :crossed(:ford)])
+  expect are_shared(bot.votes_at_balks([likely[0], (bob, at_share), (cy, over)]), [0, 20, 0, 16])
+}
+
+fn every_declaration() -> List<Goods> {
+  List.filled_by(7 * 7 * 7 * 7, n => {
+    Goods { salt: n % 7, sponges: n / 7 % 7, wool: n / 49 % 7, pots: n / 343 }
+  })
+}
+
+// A bridge changes no goods, so these routes stand for the shorter ones too.
+test "it believes of an unopened bag just what some packing would leave, which is never nothing" {
+  roads = [each(Road.all), each(Road.all), each(Road.all)]
+  var bot = Bot(0, 4, 1), possible = every_declaration().filter(goods => goods.size() == 6)
+  for road in roads {
+    bot.learn([:crossed(road)])
+    for edit goods in possible {
+      if road is :ford { goods.salt -= goods.salt.ceil_div(4) }
+      if road is :climb { goods.pots -= goods.pots.ceil_div(4) }
+    }
+  }
+
+  believed = every_declaration().filter(goods => bot.could_hold(ann, goods))
+  expect Set.of(believed) == Set.of(possible)
+  expect not believed.has(Goods {})
+}
