@@ -22,7 +22,7 @@ pub type Bot {
 }
 
 pub fn Bot.new(seat: Seat, bag_count: Size, seed: u64) -> Bot {
-  var luck = random.new(seed)
+  var luck = random.stream(seed, seat)
   (first, second) = (draw_bag(edit luck), draw_bag(edit luck))
   Bot { seat, bag_count, luck, packing: first, cover: cover_for(first, second) }
 }

@@ -1,8 +1,10 @@
 // Reads what a player types.
 import ./bag { Count, Good, Goods, bag_size }
+import ./game { max_traders }
 import ./road { Road }
 
 const max_name_size = 16
+const max_hire = max_traders - 1
 const default_caravan = "well"
 
 pub type Command =
@@ -12,6 +14,7 @@ pub type Command =
   | help
   | rules
   | look
+  | hire(count: Size)
   | start
   | play(Order)
 
@@ -34,6 +37,7 @@ pub fn parse(line: [u8]) -> Command? {
     "help" | "?" => :help
     "rules" => :rules
     "look" => :look
+    "hire" => :hire(parse_hire(rest))
     "start" => :start
     "pack" => :play(:pack(parse_goods(rest)))
     "declare" => :play(parse_declaration(rest))
@@ -51,6 +55,14 @@ fn parse_join(words: [Str]) -> Command {
     [name] => :join(parse_name(name), default_caravan)
     [name, caravan] => :join(parse_name(name), parse_name(caravan))
     else => fail Mistake { advice: "Type: join NAME, or join NAME CARAVAN" }
+  }
+}
+
+fn parse_hire(words: [Str]) -> Size {
+  match words {
+    [] => 1
+    [digits] if digits.parse_digits(10) is some(count) and 1 <= count <= max_hire => Size(count)
+    else => fail Mistake { advice: "Type: hire, or hire N for 1 to {max_hire} computer traders" }
   }
 }
 

@@ -2,6 +2,8 @@ expect parse("  ") is none
 expect parse("JOIN Ann") == :join("ann", "well")
 expect parse("join ann Oasis2") == :join("ann", "oasis2")
 expect parse("say  Only   wool,\thonest") == :say("Only wool, honest")
+expect parse("hire") == :hire(1)
+expect parse("Hire 6") == :hire(6)
 expect parse("vote Ford") == :play(:vote(:ford))
 expect parse("open Bob") == :play(:open("bob"))
 expect parse("declare truth") == :play(:declare_truth)
@@ -21,6 +23,11 @@ test "a malformed move is a mistake" {
 test "a count that no bag could hold is a mistake" {
   count = each("7", "-1", "4 salt 3", "1 salt 9223372036854775807", "1 salt 18446744073709551615")
   expect parse("declare {count} salt") fails Mistake { .. }
+}
+
+test "a hire is of one to six" {
+  count = each("0", "7", "-1", "two", "1 1", "18446744073709551615", "18446744073709551617")
+  expect parse("hire {count}") fails Mistake { .. }
 }
 
 test "a malformed line is a mistake" {

@@ -11,6 +11,7 @@ pub const welcome = """
 
 pub const commands = """
   join NAME [CARAVAN]    take a seat; friends name the same caravan, or none
+  hire [N]               add 1 to 6 computer traders, between journeys
   start                  set out, once everyone is here
   pack 2 salt 4 wool     fill your bag, in secret
   declare 1 pot 5 wool   say what's in it (or: declare truth, declare empty)

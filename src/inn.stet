@@ -3,6 +3,7 @@
 import random
 import shared_state { SharedState, Table, Tx, Visitor }
 import ./bag
+import ./bot { Bot }
 import ./command { Order }
 import ./donkey { Seat }
 import ./game { Game, is_true_declaration, max_traders, min_traders }
@@ -21,16 +22,22 @@ data Timer { turn: Int, deadline: MonotonicTime }
 data Journey {
   game: Game,
   names: List<Text>,     // Each seat keeps its name, even if its trader leaves.
+  bots: List<Bot>,       // in seat order
   timer: Timer? = none,  // This is set as each turn's news is spread.
 }
 
-data Caravan { members: List<Member> = [], journey: Journey? = none }
+data Caravan {
+  members: List<Member> = [],
+  hired: List<Text> = [],  // the computer traders' names, in the order of hiring
+  journey: Journey? = none,
+}
+
 data Place { caravan: Text, name: Text }
 
 pub type Inn {
   turn_time: Duration,
   pub mail: Mail = Mail(),
-  caravans: Table<Text, Caravan> = Table(),  // None of these is empty.
+  caravans: Table<Text, Caravan> = Table(),  // Each has at least one person.
   places: Table<GuestId, Place> = Table(),   // the guests who have joined a caravan
 }
 
@@ -51,14 +58,24 @@ pub table Refusal | advice: Str {
   caravan_full    | "That caravan is full. To form another, type: join NAME CARAVAN"
   on_the_road     | "That caravan is on the road. To form another, type: join NAME CARAVAN"
   already_started | "The journey has already begun."
-  too_few         | "A journey needs at least 4 traders."
+  too_few         | "A journey needs at least 4 traders. To add a computer trader, type: hire"
+  too_many        | "A caravan holds at most 7 traders."
   not_started     | "The journey hasn't begun. Once there are 4 to 7 of you, type: start"
   no_such_trader  | "No trader on this journey has that name."
 }
 
+fn Caravan.size(self) -> Int { @members.size + @hired.size }
+
+fn Caravan.names(self) -> List<Text> { @members.map(member => member.name) + @hired }
+
+fn Caravan.has_name(self, name: Str) -> Bool {
+  @members.any(member => member.name == name) or @hired.any(hired => hired == name)
+}
+
 fn Caravan.roll_call(self) -> Text {
-  here = "Here: {@members.map(member => member.name).join(", ")}."
-  missing = min_traders - @members.size
+  var here = "Here: {@members.map(member => member.name).join(", ")}."
+  if not @hired.is_empty() { here.add(" Hired: {@hired.join(", ")}.") }
+  missing = min_traders - @size()
   if missing > 0 {
     "{here} Waiting for {missing} more."
   } else {
@@ -87,8 +104,8 @@ pub fn Inn.join(edit self, edit tx: Tx, guest: GuestId, caravan_name: Str, name:
   if @places.has(guest) { fail Refusal.already_joined }
   edit caravan = @caravans.get_or_insert(caravan_name, Caravan {})
   if caravan.journey is not none { fail Refusal.on_the_road }
-  if caravan.members.size >= max_traders { fail Refusal.caravan_full }
-  if caravan.members.any(member => member.name == name) { fail Refusal.name_taken }
+  if caravan.size() >= max_traders { fail Refusal.caravan_full }
+  if caravan.has_name(name) { fail Refusal.name_taken }
 
   caravan.members.push(Member { guest, name })
   roll_call = caravan.roll_call()
@@ -97,24 +114,51 @@ pub fn Inn.join(edit self, edit tx: Tx, guest: GuestId, caravan_name: Str, name:
   @spread_talk(edit tx, caravan_name, guest, arrival)
 }
 
+fn Caravan.free_bot_name(self) -> Text {
+  var number = 1
+  while @has_name("bot{number}") { number += 1 }
+  "bot{number}"
+}
+
+fn Caravan.hire(edit self, count: Size) {
+  if @journey is not none { fail Refusal.already_started }
+  if @size() + count > max_traders { fail Refusal.too_many }
+  for _ in 0..count { @hired.push(@free_bot_name()) }
+}
+
+pub fn Inn.hire(edit self, edit tx: Tx, guest: GuestId, count: Size) {
+  place = @place_of(guest)
+  edit caravan = @caravans.at_to_edit(place.caravan)
+  caravan.hire(count)
+  notice = "{place.name} hires {caravan.hired.last_items(count).join(", ")}. {caravan.roll_call()}"
+  @spread_talk(edit tx, place.caravan, guest, notice)
+}
+
 pub fn Inn.say(edit self, edit tx: Tx, guest: GuestId, said: Str) {
   place = @place_of(guest)
   @spread_talk(edit tx, place.caravan, guest, speech.rows(place.name, said).join("\n"))
 }
 
-// The seed decides the seats, the route, and the bags of those who don't pack.
-pub fn Inn.start(edit self, edit tx: Tx, guest: GuestId, seed: u64) {
+// The seed decides the seats, the route, and the bags of those who don't pack. The computer
+// traders' luck has a seed of its own, so that it has nothing to do with any of those.
+pub fn Inn.start(edit self, edit tx: Tx, guest: GuestId, seed: u64, bot_seed: u64) {
   place = @place_of(guest)
   edit caravan = @caravans.at_to_edit(place.caravan)
   if caravan.journey is not none { fail Refusal.already_started }
-  if caravan.members.size < min_traders { fail Refusal.too_few }
+  if caravan.size() < min_traders { fail Refusal.too_few }
 
   var rng = random.new(seed), news = News()
-  var names = caravan.members.map(member => member.name)
+  var names = caravan.names()
   rng.shuffle(edit names)
   spare_bags = List.filled_by(names.size, _ => bag.draw_goods(edit rng))
   heading = "\n=== {place.name} calls for the donkey. Round the table: {names.join(", ")} ==="
-  caravan.journey = Journey { game: Game(spare_bags, road.draw_route(edit rng), edit news), names }
+  var bots = List<Bot>()
+  for seat, name in names {
+    if caravan.hired.has(name) { bots.push(Bot(seat, names.size, bot_seed)) }
+  }
+
+  game = Game(spare_bags, road.draw_route(edit rng), edit news)
+  caravan.journey = Journey { game, names, bots }
   @tell_caravan(edit tx, place.caravan, heading)
   @spread(edit tx, place.caravan, news)
 }
@@ -188,8 +232,24 @@ pub fn Inn.time_out(edit self, edit tx: Tx, caravan_name: Str) {
   @spread(edit tx, caravan_name, news)
 }
 
-// Tells each member their part of the news, and starts the timer if a turn has begun. Every change
-// to a game ends with this.
+// Each computer trader hears its part of the news that began this turn, and moves. Returns the news
+// of those moves.
+fn Journey.move_bots(edit self, news: News) -> News {
+  var replies = News()
+  for edit bot in @bots {
+    for event in news.heard_by(bot.seat) {
+      move = bot.hear(event) else continue
+      @game.play(bot.seat, move, edit replies) catch _ {
+        panic("a computer trader's move is legal")
+      }
+    }
+  }
+
+  replies
+}
+
+// Tells each member their part of the news. If a turn has begun, it starts the timer, and the
+// computer traders move. Every change to a game ends with this.
 fn Inn.spread(edit self, edit tx: Tx, caravan_name: Str, news: News) {
   edit caravan = @caravans.at_to_edit(caravan_name)
   edit journey = caravan.journey else panic("news only comes from a journey")
@@ -210,7 +270,9 @@ fn Inn.spread(edit self, edit tx: Tx, caravan_name: Str, news: News) {
     @tell_caravan(edit tx, caravan_name, "> For another journey, type: start")
   } else if journey.timer?.turn != journey.game.turn {
     journey.timer = Timer { turn: journey.game.turn, deadline: Clock.monotonic() + @turn_time }
+    replies = journey.move_bots(news)
     @tell_caravan(edit tx, caravan_name, story.time_left(@turn_time))
+    @spread(edit tx, caravan_name, replies)
   }
 }
 

@@ -20,7 +20,7 @@ fn set_out(spare_bags: [Goods], route: List<Fork>, seed: u64) -> Party {
   }
 
   for _, guest in guests { _ = inn.deliver(guest) }
-  inn.start(edit tx, guests["t0"], seed)
+  inn.start(edit tx, guests["t0"], seed, bot_seed: ~seed)
   edit journey = inn.caravans.at_to_edit("well").journey else panic("it has started")
   journey.game = Game(spare_bags, route, edit news)
   names = copy journey.names
@@ -327,7 +327,7 @@ test "a guest who is behind still hears their own joining, speech and look" {
 
 test "a trader who is behind misses talk, but no news or departure" {
   var party = gather(["ann", "bob", "cy", "di"]), tx = Tx.for_test()
-  party.inn.start(edit tx, party.guests[0], 1)
+  party.inn.start(edit tx, party.guests[0], 1, bot_seed: 2)
   for seat in 0..3 { expect party.order(seat, :pack(Goods { wool: 6 })) }
   for seat in 0..4 { _ = party.read(seat) }
   backlog = party.fall_behind(0, 32 << 10)
@@ -346,7 +346,7 @@ test "a trader who is behind misses talk, but no news or departure" {
 // Ann, Bob, Cy and Di have been asked to pack, and have read that.
 fn four_on_the_road() -> Party {
   var party = gather(["ann", "bob", "cy", "di"]), tx = Tx.for_test()
-  party.inn.start(edit tx, party.guests[0], 1)
+  party.inn.start(edit tx, party.guests[0], 1, bot_seed: 2)
   for seat in 0..4 { _ = party.read(seat) }
   party
 }

@@ -102,7 +102,8 @@ fn start_journey() {
 test "a journey needs four, and takes nobody on once it has begun" with scenarios {
   with_server(() => {
     gather(four[..3])
-    expect send("ann", "start") == "! A journey needs at least 4 traders.\n"
+    expect send("ann", "start")
+      == "! A journey needs at least 4 traders. To add a computer trader, type: hire\n"
     expect send("ann", "vote ford").starts_with("! The journey hasn't begun.")
     expect send("di", "join di").ends_with("> Once everyone is here, type: start\n")
     expect send("di", "start").contains("> Pack 6 items in secret")
@@ -556,5 +557,89 @@ test "talk stops at 32 KB waiting, even for a player with lines still to be take
     // A scene's socket holds 64 KB. The last speech may begin just under the limit.
     in_outbox = write_bytes("ann", "", 200ms).bytes().size - (64 << 10)
     expect 31 << 10 <= in_outbox < 33 << 10
+  })
+}
+
+const ready = "> Once everyone is here, type: start\n"
+
+test "computer traders are named in turn, and count toward the four" with scenarios {
+  with_server(() => {
+    expect send("ann", "help").contains("\nhire [N] ")
+    expect send("ann", "hire") == "! Join a caravan first. Type: join NAME\n"
+    gather(["ann"])
+    expect send("ann", "hire 2")
+      == "ann hires bot1, bot2. Here: ann. Hired: bot1, bot2. Waiting for 1 more.\n"
+    expect send("ann", "hire") == "ann hires bot3. Here: ann. Hired: bot1, bot2, bot3.\n{ready}"
+  })
+}
+
+fn is_refusal(reply: Str) -> Bool { reply.starts_with("! ") and reply.count("\n") == 1 }
+
+test "a refused hire changes nothing, and a person may have a computer's name" with scenarios {
+  with_server(() => {
+    gather(["ann", "bot1"])
+    for line in ["hire 6", "hire 0", "hire two"] { expect is_refusal(send("ann", line)) }
+    expect send("bot1", "look") == "Here: ann, bot1. Waiting for 2 more.\n"
+
+    five = "bot2, bot3, bot4, bot5, bot6"
+    all_seven = "Here: ann, bot1. Hired: {five}.\n{ready}"
+    expect send("ann", "hire 5") == "ann hires {five}. {all_seven}"
+    expect receive("bot1") == "ann hires {five}. {all_seven}"
+    expect send("ann", "look") == all_seven
+  })
+}
+
+// Returns as soon as something arrives.
+fn await_news(connection: Str, limit: Duration) -> Text {
+  first = write_bytes_until(connection, "", limit, reply => reply.bytes().ends_with("\n"))
+  first.bytes().utf8_lossy().replace("\r\n", "\n") + receive(connection)
+}
+
+// Ann, who is the only person, makes the move that the last prompt asks for.
+fn answer_prompt(heard: Str) -> Text {
+  lines = heard.lines()
+  at = lines.find_last_where(line => line.starts_with("> ")) else panic("no prompt in {heard}")
+  send("ann", match lines[at].words().list() {
+    [_, "Pack", ..] => "pack 6 salt"
+    [_, "Declare", ..] => "declare 6 wool"
+    [_, "Vote", _, _, "bag", ..] => "open {lines[at - 1].trim().cut(' ').0}"
+    else => "vote ford"
+  })
+}
+
+test "computer traders move at once in seat order, and every turn waits for me" with scenarios {
+  with_server(() => {
+    gather(["ann"])
+    _ = send("ann", "hire 3")
+    for is_silent in [false, true] {
+      var heard = send("ann", "start")
+      round = heard.cut_text("Round the table: ").1 else panic("no journey began")
+      bots = round.cut_text(" ===").0.split_text(", ").filter(name => name != "ann")
+      expect bots.sorted() == ["bot1", "bot2", "bot3"]
+      decisions = bots.map(name => "{name} has decided.\n").join("")
+      expect heard.ends_with("2 wool 1 pot\n  You have 120 seconds.\n{decisions}")
+      movers = bots.join(" ")
+
+      while not heard.ends_with("> For another journey, type: start\n") {
+        moves = heard.cut_text("  You have 120 seconds.\n").1 else panic("no turn began")
+        expect moves.lines().map(line => line.cut(' ').0).join(" ") == movers
+        wait(118s)
+        expect receive("ann") == ""
+        heard = if is_silent { await_news("ann", 3s) } else { answer_prompt(heard) }
+        expect heard.starts_with("Time is up for ann.\n") == is_silent
+      }
+    }
+  })
+}
+
+test "when the last person quits, the computer traders and their journey go too" with scenarios {
+  with_server(() => {
+    gather(["ann"])
+    expect send("ann", "hire 3\nstart").contains("> Pack 6 items")
+    expect send("ann", "hire") == "! The journey has already begun.\n"
+    expect send("ann", "quit") == "Goodbye.\n"
+    expect send("bob", "join bob").ends_with("'well'. Here: bob. Waiting for 3 more.\n")
+    wait(3m)
+    expect receive("bob") == ""
   })
 }

@@ -127,6 +127,8 @@ fn obey(guest: GuestId, line: [u8]) {
   }
 }
 
+fn fresh_seed() -> u64 { Random.bytes(8).load_le64(0) }
+
 fn run(edit inn: Inn, edit tx: Tx, guest: GuestId, command: Command) {
   match command {
     :join(name, caravan) => inn.join(edit tx, guest, caravan, name)
@@ -134,7 +136,8 @@ fn run(edit inn: Inn, edit tx: Tx, guest: GuestId, command: Command) {
     :help => inn.mail.tell(edit tx, guest, help.commands)
     :rules => inn.mail.tell(edit tx, guest, help.rules())
     :look => inn.look(edit tx, guest)
-    :start => inn.start(edit tx, guest, Random.bytes(8).load_le64(0))
+    :hire(count) => inn.hire(edit tx, guest, count)
+    :start => inn.start(edit tx, guest, fresh_seed(), bot_seed: fresh_seed())
     :play(order) => inn.play(edit tx, guest, order)
     :quit => inn.mail.dismiss(edit tx, guest, "Goodbye.")
   }
