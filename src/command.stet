@@ -15,6 +15,7 @@ pub type Command =
   | rules
   | look
   | hire(count: Size)
+  | dismiss(name: Text)
   | start
   | play(Order)
 
@@ -38,6 +39,10 @@ pub fn parse(line: [u8]) -> Command? {
     "rules" => :rules
     "look" => :look
     "hire" => :hire(parse_hire(rest))
+    "dismiss" => {
+      [name] = rest else fail Mistake { advice: "Type: dismiss NAME" }
+      :dismiss(parse_name(name))
+    }
     "start" => :start
     "pack" => :play(:pack(parse_goods(rest)))
     "declare" => :play(parse_declaration(rest))

@@ -4,6 +4,7 @@ expect parse("join ann Oasis2") == :join("ann", "oasis2")
 expect parse("say  Only   wool,\thonest") == :say("Only wool, honest")
 expect parse("hire") == :hire(1)
 expect parse("Hire 6") == :hire(6)
+expect parse("dismiss Bot2") == :dismiss("bot2")
 expect parse("vote Ford") == :play(:vote(:ford))
 expect parse("open Bob") == :play(:open("bob"))
 expect parse("declare truth") == :play(:declare_truth)
@@ -28,6 +29,10 @@ test "a count that no bag could hold is a mistake" {
 test "a hire is of one to six" {
   count = each("0", "7", "-1", "two", "1 1", "18446744073709551615", "18446744073709551617")
   expect parse("hire {count}") fails Mistake { .. }
+}
+
+test "a dismissal names one trader" {
+  expect parse(each("dismiss", "dismiss bot1 bot2")) fails Mistake { .. }
 }
 
 test "a malformed line is a mistake" {

@@ -12,6 +12,7 @@ pub const welcome = """
 pub const commands = """
   join NAME [CARAVAN]    take a seat; friends name the same caravan, or none
   hire [N]               add 1 to 6 computer traders, between journeys
+  dismiss NAME           send a computer trader away
   start                  set out, once everyone is here
   pack 2 salt 4 wool     fill your bag, in secret
   declare 1 pot 5 wool   say what's in it (or: declare truth, declare empty)

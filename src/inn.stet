@@ -60,6 +60,7 @@ pub table Refusal | advice: Str {
   already_started | "The journey has already begun."
   too_few         | "A journey needs at least 4 traders. To add a computer trader, type: hire"
   too_many        | "A caravan holds at most 7 traders."
+  not_hired       | "No computer trader in this caravan has that name."
   not_started     | "The journey hasn't begun. Once there are 4 to 7 of you, type: start"
   no_such_trader  | "No trader on this journey has that name."
 }
@@ -100,16 +101,27 @@ fn Inn.spread_talk(edit self, edit tx: Tx, caravan: Str, source: GuestId, text: 
   }
 }
 
+// Returns the name of the computer trader that gave up its seat, if one had to.
+fn Caravan.admit(edit self, take member: Member) -> Text? {
+  if @journey is not none { fail Refusal.on_the_road }
+  if @members.size >= max_traders { fail Refusal.caravan_full }
+  if @has_name(member.name) { fail Refusal.name_taken }
+
+  displaced = if @size() == max_traders { @hired.pop() } else { none }
+  @members.push(member)
+  displaced
+}
+
 pub fn Inn.join(edit self, edit tx: Tx, guest: GuestId, caravan_name: Str, name: Str) {
   if @places.has(guest) { fail Refusal.already_joined }
   edit caravan = @caravans.get_or_insert(caravan_name, Caravan {})
-  if caravan.journey is not none { fail Refusal.on_the_road }
-  if caravan.size() >= max_traders { fail Refusal.caravan_full }
-  if caravan.has_name(name) { fail Refusal.name_taken }
-
-  caravan.members.push(Member { guest, name })
+  displaced = caravan.admit(Member { guest, name })
   roll_call = caravan.roll_call()
   @places.put(guest, Place { caravan: caravan_name, name })
+  if displaced is some(hired) {
+    @spread_talk(edit tx, caravan_name, guest, "{hired} gives up its seat.")
+  }
+
   arrival = "{name} joins the caravan '{caravan_name}'. {roll_call}"
   @spread_talk(edit tx, caravan_name, guest, arrival)
 }
@@ -131,6 +143,19 @@ pub fn Inn.hire(edit self, edit tx: Tx, guest: GuestId, count: Size) {
   edit caravan = @caravans.at_to_edit(place.caravan)
   caravan.hire(count)
   notice = "{place.name} hires {caravan.hired.last_items(count).join(", ")}. {caravan.roll_call()}"
+  @spread_talk(edit tx, place.caravan, guest, notice)
+}
+
+fn Caravan.dismiss(edit self, name: Str) {
+  if @journey is not none { fail Refusal.already_started }
+  _ = @hired.remove(@hired.find_where(hired => hired == name) else fail Refusal.not_hired)
+}
+
+pub fn Inn.dismiss(edit self, edit tx: Tx, guest: GuestId, name: Str) {
+  place = @place_of(guest)
+  edit caravan = @caravans.at_to_edit(place.caravan)
+  caravan.dismiss(name)
+  notice = "{place.name} dismisses {name}. {caravan.roll_call()}"
   @spread_talk(edit tx, place.caravan, guest, notice)
 }
 

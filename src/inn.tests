@@ -389,3 +389,24 @@ test "a flood of changed moves adds one line for a guest who is behind, and each
     for seat in [0, 2, 3] { expect party.order(seat, order) }
   }
 }
+
+test "hiring, dismissing and giving up a seat add just one line for a guest who is behind" {
+  var party = gather(["ann", "bob"]), tx = Tx.for_test()
+  backlog = party.fall_behind(0, 32 << 10)
+  _ = party.fall_behind(1, 32 << 10)
+  for _ in 0..25 {
+    party.inn.hire(edit tx, party.guests[1], 1)
+    party.inn.dismiss(edit tx, party.guests[1], "bot1")
+  }
+
+  hiring = "bob hires bot1. Here: ann, bob. Hired: bot1. Waiting for 1 more.\n"
+  dismissal = "bob dismisses bot1. Here: ann, bob. Waiting for 2 more.\n"
+  expect party.read(1) == backlog + (hiring + dismissal).repeat(25)
+
+  party.inn.hire(edit tx, party.guests[1], 5)
+  party.guests.push(party.inn.mail.add_guest())
+  _ = party.fall_behind(2, 32 << 10)
+  party.inn.join(edit tx, party.guests[2], "well", "cy")
+  expect party.read(2).starts_with("{backlog}bot5 gives up its seat.\ncy joins")
+  expect party.read(0) == backlog + skipped
+}

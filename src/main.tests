@@ -570,22 +570,61 @@ test "computer traders are named in turn, and count toward the four" with scenar
     expect send("ann", "hire 2")
       == "ann hires bot1, bot2. Here: ann. Hired: bot1, bot2. Waiting for 1 more.\n"
     expect send("ann", "hire") == "ann hires bot3. Here: ann. Hired: bot1, bot2, bot3.\n{ready}"
+    expect send("ann", "dismiss bot2")
+      == "ann dismisses bot2. Here: ann. Hired: bot1, bot3. Waiting for 1 more.\n"
+    expect send("ann", "start").starts_with("! A journey needs")
+    _ = send("ann", "hire")
+    expect send("ann", "look") == "Here: ann. Hired: bot1, bot3, bot2.\n{ready}"
   })
 }
 
 fn is_refusal(reply: Str) -> Bool { reply.starts_with("! ") and reply.count("\n") == 1 }
 
-test "a refused hire changes nothing, and a person may have a computer's name" with scenarios {
+test "the last one hired gives up its seat to a person, and refusals change nothing"
+    with scenarios {
   with_server(() => {
     gather(["ann", "bot1"])
-    for line in ["hire 6", "hire 0", "hire two"] { expect is_refusal(send("ann", line)) }
+    for line in ["hire 6", "hire 0", "hire two", "dismiss bot1", "dismiss zed"] {
+      expect is_refusal(send("ann", line))
+    }
+
     expect send("bot1", "look") == "Here: ann, bot1. Waiting for 2 more.\n"
 
     five = "bot2, bot3, bot4, bot5, bot6"
     all_seven = "Here: ann, bot1. Hired: {five}.\n{ready}"
     expect send("ann", "hire 5") == "ann hires {five}. {all_seven}"
     expect receive("bot1") == "ann hires {five}. {all_seven}"
+    expect send("cy", "join bot6").ends_with("\n! Someone in that caravan has that name.\n")
     expect send("ann", "look") == all_seven
+
+    arrival = "cy joins the caravan 'well'. Here: ann, bot1, cy. Hired: bot2, bot3, bot4, bot5."
+    for heard in [send("cy", "join cy"), receive("ann"), receive("bot1")] {
+      expect heard == "bot6 gives up its seat.\n{arrival}\n{ready}"
+    }
+
+    // Nothing moves for the person named bot1.
+    setting_out = send("ann", "start")
+    expect setting_out.count("has decided") == 4 and not setting_out.contains("bot1 has decided")
+    for line in ["hire", "dismiss bot2"] {
+      expect send("ann", line) == "! The journey has already begun.\n"
+    }
+
+    expect send("di", "join di").contains("\n! That caravan is on the road.")
+  })
+}
+
+test "however joining, hiring and dismissing overlap, seven people get a place" with scenarios {
+  with_server(() => {
+    gather(["ann"])
+    _ = send("ann", "hire 6")
+    replies = simulate(only: [], () => {
+      tasks.map_index(8, i => send("t{i}", "join t{i}\ndismiss bot{i}\nhire"))
+    })
+
+    expect replies.count(reply => reply.contains("! That caravan is full.")) == 2
+    _ = receive("ann")
+    roll_call = send("ann", "look")
+    expect roll_call.lines()[0].count(", t") == 6 and not roll_call.contains("Hired")
   })
 }
 

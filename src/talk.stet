@@ -137,6 +137,7 @@ fn run(edit inn: Inn, edit tx: Tx, guest: GuestId, command: Command) {
     :rules => inn.mail.tell(edit tx, guest, help.rules())
     :look => inn.look(edit tx, guest)
     :hire(count) => inn.hire(edit tx, guest, count)
+    :dismiss(name) => inn.dismiss(edit tx, guest, name)
     :start => inn.start(edit tx, guest, fresh_seed(), bot_seed: fresh_seed())
     :play(order) => inn.play(edit tx, guest, order)
     :quit => inn.mail.dismiss(edit tx, guest, "Goodbye.")
