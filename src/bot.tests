@@ -1,4 +1,5 @@
-import ./news { Opening, Suspect }
+import ./game { Game }
+import ./news { News }
 
 // It has the first of four seats.
 fn having_drawn(first: Goods, second: Goods) -> Bot {
@@ -168,4 +169,28 @@ test "it believes of an unopened bag just what some packing would leave, which i
   believed = every_declaration().filter(goods => bot.could_hold(ann, goods))
   expect Set.of(believed) == Set.of(possible)
   expect not believed.has(Goods {})
+}
+
+// Plays a journey among computer traders alone. The game fails if it's given an illegal move.
+fn roads_taken(size: Size, edit rng: Rng) -> List<Road> {
+  var news = News(), bots = List.filled_by(size, seat => Bot(seat, size, rng.next()))
+  var game = Game(List.filled(size, Goods { wool: 6 }), road.draw_route(edit rng), edit news)
+  loop {
+    (turn, heard) = (game.turn, replace(edit news, News()))
+    for edit bot in bots {
+      for event in heard.heard_by(bot.seat) {
+        if bot.hear(event) is some(move) { game.play(bot.seat, move, edit news) }
+      }
+    }
+
+    if game.turn == turn { return bots[0].roads }
+  }
+}
+
+test "among themselves, they take the ford at about 16 crossings in 100" {
+  set_time_limit(120s)
+  var rng = random.new(1), roads = List<Road>()
+  for journey in 0..2000 { roads.append(roads_taken(4 + journey % 4, edit rng)) }
+  expect roads.size == 8000
+  expect has_odds(roads.count(road => road is :ford), roads.size, 16, 100)
 }

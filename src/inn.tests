@@ -7,22 +7,26 @@ import ./road { Fork }
 
 const turn_time = 120s
 
-// An inn with one caravan on the road. `guests` and `names` are in seat order.
+// An inn with one caravan on the road. `guests` and `names` are in seat order. A computer trader's
+// guest is one who never joined.
 type Party { inn: Inn, guests: List<GuestId>, names: List<Text> }
 
 // The seed shuffles the seats. The game is then swapped for one with a known route and bags.
-fn set_out(spare_bags: [Goods], route: List<Fork>, seed: u64) -> Party {
+fn set_out(spare_bags: [Goods], route: List<Fork>, seed: u64, hired: Size = 0) -> Party {
   var inn = Inn { turn_time }, tx = Tx.for_test(), news = News()
   var guests = Map<Text, GuestId>()
-  for i in 0..spare_bags.size {
+  for i in 0..spare_bags.size - hired {
     guests["t{i}"] = inn.mail.add_guest()
     inn.join(edit tx, guests["t{i}"], "well", "t{i}")
   }
 
+  if hired > 0 { inn.hire(edit tx, guests["t0"], hired) }
+  for number in 1..=hired { guests["bot{number}"] = inn.mail.add_guest() }
   for _, guest in guests { _ = inn.deliver(guest) }
   inn.start(edit tx, guests["t0"], seed, bot_seed: ~seed)
   edit journey = inn.caravans.at_to_edit("well").journey else panic("it has started")
   journey.game = Game(spare_bags, route, edit news)
+  _ = journey.move_bots(news)
   names = copy journey.names
   Party { inn, guests: names.map(name => guests[name]), names }
 }
@@ -75,18 +79,64 @@ fn Party.order_for(self, move: Move, true_goods: Goods) -> Order {
   }
 }
 
+// Each computer trader's move in this turn, in seat order.
+fn Party.bot_moves(self) -> List<(Seat, Move)> {
+  game = @game() else return []
+  var moves = List<(Seat, Move)>()
+  for seat, name in @names {
+    if not name.starts_with("bot") { continue }
+    some(:noted(move)) = game.view(seat).first_where(event => event is :noted(_))
+      else panic("{name} is keeping us waiting")
+    moves.push((seat, move))
+  }
+
+  moves
+}
+
+// Checks all that was sent after one change, with the computer traders' moves if it began a turn.
+fn Party.expect_news(
+  edit self,
+  edit referee: Referee,
+  present: [Seat],
+  opening: Str,
+  is_new_turn: Bool,
+) {
+  var due = present.map(seat => opening + @in_words(referee.take_heard(seat)))
+  if referee.want is :nothing {
+    for edit text in due { text.add("> For another journey, type: start\n") }
+  } else if is_new_turn {
+    for (seat, move) in @bot_moves() {
+      expect referee.allows(move) and referee.suits_a_bot(seat, move)
+      referee.play(seat, move)
+    }
+
+    for at, seat in present {
+      due[at].add("  You have 120 seconds.\n" + @in_words(referee.take_heard(seat)))
+    }
+  }
+
+  for at, seat in present { expect @read(seat) == due[at] }
+}
+
 test "each guest is sent just what the referee says, in every turn and by look" (seed: u64) {
+  follow_journey(seed, has_bots: false)
+}
+
+test "computer traders play as the referee says, and their secrets are kept" (seed: u64) {
+  follow_journey(seed, has_bots: true)
+}
+
+fn follow_journey(seed: u64, has_bots: Bool) {
   var rng = random.new(seed)
   size = rng.between(4, 7)
+  hired = if has_bots { rng.between(1, size - 1) } else { 0 }
   spare_bags = List.filled_by(size, _ => bag.draw_goods(edit rng))
   route = road.draw_route(edit rng)
-  var party = set_out(spare_bags, route, seed), referee = Referee(spare_bags, route)
+  var party = set_out(spare_bags, route, seed, hired), referee = Referee(spare_bags, route)
   var present = List.filled_by(size, seat => Seat(seat))
+  present.retain(seat => not party.names[seat].starts_with("bot"))
   heading = "\n=== t0 calls for the donkey. Round the table: {party.names.join(", ")} ===\n"
-  for seat in present {
-    expect party.read(seat)
-      == heading + party.in_words(referee.take_heard(seat)) + "  You have 120 seconds.\n"
-  }
+  party.expect_news(edit referee, present, heading, is_new_turn: true)
 
   while referee.want is not :nothing {
     mover = present[rng.below(present.size)]
@@ -113,17 +163,7 @@ test "each guest is sent just what the referee says, in every turn and by look" 
       }
     }
 
-    closing = if referee.want is :nothing {
-      "> For another journey, type: start\n"
-    } else if referee.turns != turn {
-      "  You have 120 seconds.\n"
-    } else {
-      ""
-    }
-
-    for seat in present {
-      expect party.read(seat) == opening + party.in_words(referee.take_heard(seat)) + closing
-    }
+    party.expect_news(edit referee, present, opening, is_new_turn: referee.turns != turn)
   }
 
   expect party.game() is none
@@ -209,6 +249,47 @@ test "those journeys keep their secrets through wet balks as late as the last fo
       and rest.contains("bag is opened")
       and rest.contains("(soaked")
   })
+}
+
+// The computer traders' moves, until a person's bag is opened or the route is about to differ. If
+// `is_altered`, the two people have each other's goods, and the later forks have other limits.
+fn moves_in_the_dark(seed: u64, is_altered: Bool) -> List<(Seat, Move)> {
+  var rng = random.new(seed), moves = List<(Seat, Move)>()
+  (hired, shared_forks) = (rng.between(2, 5), rng.between(1, 4))
+  var route = road.draw_route(edit rng), cargo = List.filled_by(2, _ => bag.draw_goods(edit rng))
+  other_route = road.draw_route(edit rng)
+  if is_altered {
+    route = route[..shared_forks] + other_route[shared_forks..]
+    cargo.reverse()
+  }
+
+  var party = set_out(List.filled(2 + hired, cargo[0]), route, seed, hired)
+  people = ["t0", "t1"].map(name => party.names.find(name) else panic("{name} has no seat"))
+  loop {
+    heard = party.read(people[0])
+    ends = ["t0's bag is opened", "t1's bag is opened", "=== Fork {shared_forks + 1}"]
+    if ends.any(end => heard.contains("\n{end}")) { return moves }
+    phase = party.game()?.phase else return moves
+    moves.append(party.bot_moves())
+
+    if phase is :balking(_) {
+      party.wait_out_turn()
+      continue
+    }
+
+    for at, seat in people {
+      expect party.order(seat, match phase {
+        :packing => :pack(cargo[at])
+        :declaring => :declare(Goods { sponges: 6 })
+        else => :vote(road.Road.all[rng.below(3)])
+      })
+    }
+  }
+}
+
+test "a computer trader's moves don't depend on hidden bags or the forks ahead" (seed: u64) {
+  moves = moves_in_the_dark(seed, false)
+  expect moves.any(((_, move)) => move is :vote(_)) and moves == moves_in_the_dark(seed, true)
 }
 
 type NameSize = Int where 1 <= it <= 16

@@ -682,3 +682,20 @@ test "when the last person quits, the computer traders and their journey go too"
     expect receive("bob") == ""
   })
 }
+
+test "each computer trader has its own luck, which is new for each journey" with scenarios {
+  with_server(() => {
+    var openings = Set<List<Text>>()
+    for _ in 0..8 {
+      heard = send("ann", "join ann\nhire 6\nstart\npack 6 wool")
+      openings.add(
+        heard.lines().filter_map(line => line.cut_text(" declares ").1.map(it => Text(it)))
+      )
+      close("ann")
+    }
+
+    // Seven seats with fixed luck could make only seven declarations.
+    expect Set.of(openings.keys().flat_map(declared => declared)).size > 7
+    expect openings.all(declared => Set.of(declared).size > 1)
+  })
+}

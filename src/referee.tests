@@ -39,6 +39,11 @@ fn lose_a_quarter(edit heap: List<Item>, kind: Int) {
   }
 }
 
+fn wear(edit heap: List<Item>, road: Road) {
+  if road is :ford { lose_a_quarter(edit heap, salt) }
+  if road is :climb { lose_a_quarter(edit heap, pot) }
+}
+
 data Player {
   seat: Size,
   heap: List<Item>,
@@ -47,6 +52,8 @@ data Player {
   move: Move? = none,       // the latest in this turn
   declared: Goods? = none,  // at this fork
   road_vote: Road? = none,
+  first_declared: Goods? = none,
+  was_ever_opened: Bool = false,
   heard: List<Event> = [],
 }
 
@@ -63,6 +70,7 @@ pub type Referee {
   opened: List<Size> = [],  // at this fork
   wetness: Int = 0,
   forks_crossed: Int = 0,
+  roads_taken: List<Road> = [],
 }
 
 pub fn Referee.new(spare_bags: [Goods], route: List<Fork>) -> Referee {
@@ -168,6 +176,7 @@ pub fn Referee.play(edit self, seat: Size, move: Move) {
   @players[seat].move = move
   if move is :pack(goods) { @players[seat].heap = heap_of(goods) }
   if move is :declare(goods) {
+    if @forks_crossed == 0 { @players[seat].first_declared = goods }
     match replace(edit @players[seat].declared, goods) {
       none => @tell_all([:declared(seat, goods)])
       some(_) => @tell_all([:redeclared(seat, goods)])
@@ -239,9 +248,19 @@ fn Referee.open(edit self, seat: Size) {
   while heap.sum(item => item.weight()) > share { ditch.push(heap.remove(heap.size - 1)) }
 
   @opened.push(seat)
+  @players[seat].was_ever_opened = true
   suspect = @suspect(seat)
   opening = Opening { suspect, bag, was_honest, accusers, coins: 2, thrown: goods_in(ditch) }
   @tell_all([:opened(opening), :weighed(@load())])
+}
+
+fn Referee.weather(edit self) {
+  @wetness = [2, max(@wetness - 1, 0), 0][Int(@road)]
+  @roads_taken.push(@road)
+  for edit player in @players {
+    wear(edit player.heap, @road)
+    for edit item in player.heap { item.water = water_when_soaked[item.kind] * @wetness / 2 }
+  }
 }
 
 fn Referee.balk_or_cross(edit self) {
@@ -257,13 +276,7 @@ fn Referee.balk_or_cross(edit self) {
     @tell_all([:toll_paid(toll, payers)])
   }
 
-  @wetness = [2, max(@wetness - 1, 0), 0][Int(@road)]
-  for edit player in @players {
-    if @road is :ford { lose_a_quarter(edit player.heap, salt) }
-    if @road is :climb { lose_a_quarter(edit player.heap, pot) }
-    for edit item in player.heap { item.water = water_when_soaked[item.kind] * @wetness / 2 }
-  }
-
+  @weather()
   @forks_crossed += 1
   @tell_all([:crossed(@road)])
   @weigh_and_go_on()
@@ -292,6 +305,59 @@ fn Referee.sell(edit self) {
   present = @seats(player => not player.has_left)
   winners = present.filter(seat => present.all(other => sales[other].total <= sales[seat].total))
   @tell_all([:sold(sales, winners)])
+}
+
+fn Referee.worn(self, packed: Goods) -> Goods {
+  var heap = heap_of(packed)
+  for road in @roads_taken { wear(edit heap, road) }
+  goods_in(heap)
+}
+
+fn Referee.worth_to(self, seat: Size, road: Road) -> Int {
+  var trial = Referee { ..self, road }
+  if trial.load() > trial.share() * @players.size { trial.open(seat) }
+  trial.weather()
+  toll = if road is :bridge { @route[@forks_crossed].toll } else { 0 }
+  trial.players[seat].heap.sum(item => item.price()) - toll
+}
+
+fn Referee.is_caught_out(self, player: Player) -> Bool {
+  declared = player.declared else return true
+  if player.was_ever_opened { return declared != goods_in(player.heap) }
+  not List
+    .filled_by(49, n => Goods { ..declared, salt: n / 7, pots: n % 7 })
+    .any(packed => heap_of(packed).size == 6 and @worn(packed) == declared)
+}
+
+fn Referee.bags_for_a_bot(self, seat: Size) -> List<Size> {
+  others = @players.filter(player => player.seat != seat and not @opened.has(player.seat))
+  var picks = others.filter(player => @is_caught_out(player))
+  if picks.is_empty() {
+    picks = others.filter(player => {
+      not player.was_ever_opened or player.heap.sum(item => item.weight()) > @share()
+    })
+  }
+
+  if picks.is_empty() { [seat] } else { picks.map(player => player.seat) }
+}
+
+fn could_be_drawn(goods: Goods) -> Bool { heap_of(goods).size == 6 and 2 <= goods.salt <= 4 }
+
+// Whether a computer trader in this seat could make this move, with some luck.
+pub fn Referee.suits_a_bot(self, seat: Size, move: Move) -> Bool {
+  player = @players[seat]
+  match move {
+    :pack(goods) => could_be_drawn(goods)
+    :declare(goods) if player.was_ever_opened => goods == @goods(seat)
+    :declare(goods) => if player.first_declared is some(first) {
+      goods == @worn(first)
+    } else {
+      is_lighter = heap_of(goods).sum(item => item.pounds) < player.heap.sum(item => item.pounds)
+      goods == @goods(seat) or (could_be_drawn(goods) and is_lighter)
+    }
+    :vote(road) => road == Road.all.sorted_by(other => -@worth_to(seat, other))[0]
+    :open(owner) => @bags_for_a_bot(seat).has(owner)
+  }
 }
 
 // This is usually of the kind that's wanted, though it may be for a bag that's already open.
