@@ -6,7 +6,7 @@ import ./bag
 import ./bot { Bot }
 import ./command { Order }
 import ./donkey { Seat }
-import ./game { Game, is_true_declaration, max_traders, min_traders }
+import ./game { Game, is_awaited, is_true_declaration, max_traders, min_traders }
 import ./mail { GuestId, Mail }
 import ./news { Move, News }
 import ./road
@@ -206,10 +206,10 @@ fn Journey.move_for(self, seat: Seat, order: Order) -> Move {
   }
 }
 
-pub fn Inn.play(edit self, edit tx: Tx, guest: GuestId, order: Order) {
+fn Journey.move_person(edit self, seat: Seat, order: Order, edit news: News) {
   // `declare truth` gives away only the mover's own goods, and is never a lie.
-  claim before Game.play(game, seat, move, _) {
-    if order is :declare_truth { is_true_declaration(game, seat, move) }
+  claim before Game.play(game, mover, move, _) {
+    if order is :declare_truth { is_true_declaration(game, mover, move) }
   }
 
   // Any other declaration is just what was typed.
@@ -217,11 +217,14 @@ pub fn Inn.play(edit self, edit tx: Tx, guest: GuestId, order: Order) {
     if move is :declare(goods) { order is :declare_truth or order == :declare(goods) }
   }
 
+  @game.play(seat, @move_for(seat, order), edit news)
+}
+
+pub fn Inn.play(edit self, edit tx: Tx, guest: GuestId, order: Order) {
   place = @place_of(guest)
   edit journey = @caravans.at_to_edit(place.caravan).journey else fail Refusal.not_started
-  seat = journey.member_seat(place.name)
   var news = News()
-  journey.game.play(seat, journey.move_for(seat, order), edit news)
+  journey.move_person(journey.member_seat(place.name), order, edit news)
   @spread(edit tx, place.caravan, news)
 }
 
@@ -260,6 +263,19 @@ pub fn Inn.time_out(edit self, edit tx: Tx, caravan_name: Str) {
 // Each computer trader hears its part of the news that began this turn, and moves. Returns the news
 // of those moves.
 fn Journey.move_bots(edit self, news: News) -> News {
+  // It hears only what a person in its seat would, and the move that's played there is its answer.
+  claim before Bot.hear(bot, event) { news.heard_by(bot.seat).has(event) }
+  claim before Game.play(_, seat, move, _) {
+    last Bot.hear(mover, _) returned answer and mover.seat == seat and answer == move
+  }
+
+  // It never ends a turn for anyone else, or moves for them.
+  claim every seat: Seat {
+    if is_awaited(old @game, seat) and every bot in old @bots { bot.seat != seat } {
+      is_awaited(@game, seat) and @game.turn == old @game.turn
+    }
+  }
+
   var replies = News()
   for edit bot in @bots {
     for event in news.heard_by(bot.seat) {
@@ -273,11 +289,9 @@ fn Journey.move_bots(edit self, news: News) -> News {
   replies
 }
 
-// Tells each member their part of the news. If a turn has begun, it starts the timer, and the
-// computer traders move. Every change to a game ends with this.
-fn Inn.spread(edit self, edit tx: Tx, caravan_name: Str, news: News) {
-  edit caravan = @caravans.at_to_edit(caravan_name)
-  edit journey = caravan.journey else panic("news only comes from a journey")
+fn Inn.tell_news(edit self, edit tx: Tx, caravan_name: Str, news: News) {
+  caravan = @caravans.at(caravan_name)
+  journey = caravan.journey else panic("news only comes from a journey")
   for member in caravan.members {
     seat = journey.member_seat(member.name)
     for event in news.heard_by(seat) {
@@ -289,15 +303,22 @@ fn Inn.spread(edit self, edit tx: Tx, caravan_name: Str, news: News) {
       }
     }
   }
+}
 
+// Tells each member their part of the news. If a turn has begun, it starts the timer, and the
+// computer traders move. Every change to a game ends with this.
+fn Inn.spread(edit self, edit tx: Tx, caravan_name: Str, news: News) {
+  @tell_news(edit tx, caravan_name, news)
+  edit caravan = @caravans.at_to_edit(caravan_name)
+  edit journey = caravan.journey else panic("news only comes from a journey")
   if journey.game.phase is :over {
     caravan.journey = none
     @tell_caravan(edit tx, caravan_name, "> For another journey, type: start")
   } else if journey.timer?.turn != journey.game.turn {
     journey.timer = Timer { turn: journey.game.turn, deadline: Clock.monotonic() + @turn_time }
-    replies = journey.move_bots(news)
+    replies = journey.move_bots(news)  // These can't end the turn, as a person has yet to move.
     @tell_caravan(edit tx, caravan_name, story.time_left(@turn_time))
-    @spread(edit tx, caravan_name, replies)
+    @tell_news(edit tx, caravan_name, replies)
   }
 }
 

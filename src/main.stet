@@ -4,6 +4,7 @@ import cli
 import net
 import tasks
 import server/listener
+import ./bot
 import ./donkey
 import ./game
 import ./inn { Shared }
@@ -17,10 +18,14 @@ claim never uses news.News.add except [game.Game.tell]
 // Nor does the donkey get round the claims on `Game.cross`.
 claim never uses donkey.Donkey.cross except [game.Game.cross]
 
-// These are the only ways that a seat's secrets leave a game, and each has just one use.
+// These are the only ways that a seat's secrets leave a game, and these are their only uses.
 claim never uses game.Game.true_declaration except [inn.Journey.move_for]
 claim never uses game.Game.view except [inn.Inn.look]
-claim never uses news.News.heard_by except [inn.Inn.spread]
+claim never uses news.News.heard_by except [inn.Inn.tell_news, inn.Journey.move_bots]
+
+// No move, and nothing that a computer trader learns, gets round the claims on these two.
+claim never uses game.Game.play except [inn.Journey.move_person, inn.Journey.move_bots]
+claim never uses bot.Bot.hear except [inn.Journey.move_bots]
 
 // A turn has to be well under the hour after which a silent connection is closed.
 type TurnSeconds = Int where 1 <= it <= 1200

@@ -39,6 +39,10 @@ spec fn is_fair_move(game: Game, move: Move) -> Bool {
   }
 }
 
+pub spec fn is_awaited(game: Game, seat: Seat) -> Bool {
+  seat < game.traders.size and game.traders[seat].move is none and not game.traders[seat].has_left
+}
+
 spec fn others_are_done(traders: [Trader], seat: Int) -> Bool {
   every other, trader in traders { other == seat or trader.has_left or trader.move is not none }
 }
