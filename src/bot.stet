@@ -20,6 +20,13 @@ pub type Bot {
   load: Int = 0,
   fork: Fork? = none,
 }
+  claim is_full(@packing)
+
+spec fn is_full(goods: Goods) -> Bool { goods.salt + goods.sponges + goods.wool + goods.pots == 6 }
+
+spec fn is_listed(seat: Seat, suspects: [Suspect]) -> Bool {
+  any suspect in suspects { suspect.seat == seat }
+}
 
 pub fn Bot.new(seat: Seat, bag_count: Size, seed: u64) -> Bot {
   var luck = random.stream(seed, seat)
@@ -28,6 +35,8 @@ pub fn Bot.new(seat: Seat, bag_count: Size, seed: u64) -> Bot {
 }
 
 fn draw_bag(edit luck: Rng) -> Goods {
+  claim is_full(result) and 2 <= result.salt <= 4
+
   others = [Good.sponges, :wool, :pots]
   salt = luck.between(2, 4)
   var goods = Goods { salt }
@@ -45,6 +54,15 @@ fn cover_for(packing: Goods, second: Goods) -> Bag? {
 
 // Returns its move, if the event asks for one.
 pub fn Bot.hear(edit self, event: Event) -> Move? uses nothing {
+  claim match event {
+    :asked_to_pack => result is some(:pack(goods)) and is_full(goods)
+    :asked_to_declare => result is some(:declare(_))
+    :asked_for_road => result is some(:vote(_))
+    :asked_for_bag(suspects, _) =>
+      result is some(:open(seat)) and (seat == @seat or is_listed(seat, suspects))
+    else => result is none
+  }
+
   match event {
     :asked_to_pack => return :pack(@packing)
     :asked_to_declare => return :declare((@cover else @bag).goods)
@@ -89,8 +107,13 @@ fn Bot.worth_after(self, fork: Fork, road: Road) -> Int {
 }
 
 fn Bot.accuse(edit self, suspects: [Suspect], share: Int) -> Seat {
+  claim result == @seat or is_listed(result, suspects)
+
   var liars = List<Seat>(), lots = List<Seat>()  // There's a lot for each declared pound.
   for Suspect { seat, declared } in suspects {
+    invariant every liar in liars { is_listed(liar, suspects) }
+    invariant every lot in lots { is_listed(lot, suspects) }
+
     if seat == @seat { continue }
     if declared is some(bag) and @could_hold(seat, bag.goods) {
       if not @knows_is_within(seat, share) { lots.grow_by(bag.weight(), seat) }

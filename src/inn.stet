@@ -103,6 +103,24 @@ fn Inn.spread_talk(edit self, edit tx: Tx, caravan: Str, source: GuestId, text: 
 
 // Returns the name of the computer trader that gave up its seat, if one had to.
 fn Caravan.admit(edit self, take member: Member) -> Text? {
+  // Only a journey, seven people or a name that's taken can keep a person out.
+  claim succeeds
+    == (old @journey is none
+      and old @members.size < 7
+      and not (old @hired).has(member.name)
+      and every other in old @members { other.name != member.name })
+
+  claim if fails { identical(self, old self) } else { @members == old @members + [member] }
+
+  // The one hired last goes, and only if there's no other seat.
+  claim if succeeds and old @members.size + old @hired.size == 7 {
+    result is some(name) and @hired + [name] == old @hired
+  }
+
+  claim if succeeds and old @members.size + old @hired.size < 7 {
+    result is none and @hired == old @hired
+  }
+
   if @journey is not none { fail Refusal.on_the_road }
   if @members.size >= max_traders { fail Refusal.caravan_full }
   if @has_name(member.name) { fail Refusal.name_taken }
@@ -133,6 +151,10 @@ fn Caravan.free_bot_name(self) -> Text {
 }
 
 fn Caravan.hire(edit self, count: Size) {
+  claim succeeds == (old @journey is none and old @members.size + old @hired.size + count <= 7)
+  claim if fails { identical(self, old self) } else { @hired.size == old @hired.size + count }
+  claim @members == old @members
+
   if @journey is not none { fail Refusal.already_started }
   if @size() + count > max_traders { fail Refusal.too_many }
   for _ in 0..count { @hired.push(@free_bot_name()) }
@@ -147,6 +169,8 @@ pub fn Inn.hire(edit self, edit tx: Tx, guest: GuestId, count: Size) {
 }
 
 fn Caravan.dismiss(edit self, name: Str) {
+  claim @members == old @members
+
   if @journey is not none { fail Refusal.already_started }
   _ = @hired.remove(@hired.find_where(hired => hired == name) else fail Refusal.not_hired)
 }
