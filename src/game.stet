@@ -159,6 +159,19 @@ pub fn Game.play(edit self, seat: Seat, move: Move, edit news: News) {
 
   if @refusal(move) is some(refusal) { fail refusal }
 
+  @record(seat, move, edit news)
+  if @awaited().is_empty() { @end_turn(edit news) }
+}
+
+fn Game.record(edit self, seat: Seat, move: Move, edit news: News) {
+  proved require seat < @traders.size, is_fair_move(self, move)
+
+  // A changed move tells the others nothing but what they may miss, and a first move is never that.
+  claim before Game.tell(_, audience, event, _) {
+    audience == :only(seat)
+      or (event is :redeclared(_, _)) == ((old @traders)[seat].move is not none)
+  }
+
   is_change = @traders[seat].move is not none
   @traders[seat].move = move
   if move is :declare(goods) {
@@ -168,8 +181,6 @@ pub fn Game.play(edit self, seat: Seat, move: Move, edit news: News) {
     @tell(:only(seat), :noted(move), edit news)
     if not is_change { @tell(:all_but(seat), :moved(seat), edit news) }
   }
-
-  if @awaited().is_empty() { @end_turn(edit news) }
 }
 
 // The bag stays on the donkey and a move that was made still counts, but nobody waits for more.
