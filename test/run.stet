@@ -18,10 +18,11 @@ fn pounds_in(line: Str) -> Int {
 }
 
 // Plays one trader as far as the market, and returns how many times the donkey balked.
-fn play(port: net.Port, caravan: Int, seat: Int) -> Int {
+fn play(port: net.Port, caravan: Int, seat: Int, hired: Size = 0) -> Int {
   socket = net.connect("127.0.0.1", port)
   var server = listener.wrap_outgoing(socket.id(), 30s)
   server.send("join trader{seat} caravan{caravan}\n")
+  if hired > 0 { server.send("hire {hired}\nstart\n") }
 
   var suspect = "", scale = 0, sold_weight = 0, is_at_market = false, balks = 0, forks = 0
   loop {
@@ -134,6 +135,11 @@ fn main() {
   })
 
   if balks.sum() == 0 { panic("no donkey ever balked") }
+  lone_balks = tasks.map_index(caravan_count * caravan_size, i => {
+    play(port, caravan_count + i, 0, hired: caravan_size - 1)
+  })
+
+  if lone_balks.sum() == 0 { panic("no computer trader ever met a balk") }
   flood(port)
   part_in_haste(port)
 
