@@ -15,7 +15,9 @@ give `--turn-seconds`. Players connect with any line client, such as `nc 127.0.0
 | Line | What it does |
 |-|-|
 | `join ann`, `join ann oasis` | Takes a seat in the default caravan, or in one that you name |
-| `start` | Sets out, once four to seven have joined |
+| `hire`, `hire 3` | Adds one to six computer traders, between journeys |
+| `dismiss bot2` | Sends one away, between journeys |
+| `start` | Sets out, once there are four to seven traders |
 | `pack 2 salt 1 sponge 2 wool 1 pot` | Fills your bag, in secret |
 | `declare 6 wool`, `declare truth`, `declare empty` | Tells everyone what's in it, true or not |
 | `vote ford`, `vote bridge`, `vote climb` | Chooses a road |
@@ -29,8 +31,9 @@ Speech comes in rows that each begin with the speaker's name, as in `bob says: `
 pass for the server's word. The server can't know a terminal's width, so this protects terminals of
 80 columns or more. If your own half-typed line is on the screen, it takes up some of those columns.
 
-If you fall 32 KB behind, you miss others' talk until you catch up, and are told so. A journey's
-news and your own answers are never left out, but if they put you over 64 KB behind, you're cut off.
+If you fall 32 KB behind, you miss others' talk until you catch up, and are told so. Talk includes
+changed declarations, and who comes, goes or is hired between journeys. A journey's news and your
+own answers are never left out, but if they put you over 64 KB behind, you're cut off.
 
 There are no passwords, and anyone who knows a caravan's name can join it. The server never lists
 caravans, so to keep strangers out, choose a name that's hard to guess, of up to 16 letters or
@@ -62,6 +65,16 @@ are opened until the load is light enough.
 
 The market buys whatever survived, and the trader with the most coins wins. NOTES.md has the fine
 print on ties, silence and leaving.
+
+## Computer traders
+
+To practise alone, type `join ann practice7`, `hire 3` and `start`. Nobody can join a caravan that's
+on the road, so naming your own leaves the default one free for others.
+
+Computer traders move as soon as a turn begins, and know only what a person in their seat would.
+They may lie about their bags, they vote for the road that pays them best, and they notice a
+declaration that can't be true. They stay for the next journey, but the last one hired gives up its
+seat if a person joins a full caravan. NOTES.md says exactly how they play.
 
 ## How sure we are
 
@@ -105,6 +118,21 @@ They stop where the inn matches a connection to its seat, and sends each event a
   waiting, it's added whole, at the end. Otherwise none of it is, and the line about skipped talk is
   added unless it's still waiting. Anything else is added whole, unless it would take them past
   64 KB, which cuts them off.
+- **Changed moves.** As the game records a changed move, all that it reports to the others is a
+  changed declaration. It never reports a first move as one.
+
+**Proved,** of computer traders:
+- **No cheating.** One hears only events that are addressed to its seat, and the move that's played
+  for it is its own answer to one of them. That answer comes from the event and from the trader's
+  own memory and luck. That it starts out knowing no secret is only tested.
+- **Moves.** It answers each prompt that it hears with a move of the right kind, and nothing else
+  with any. It packs six items. At a balk it votes for a listed bag or for its own. That its own is
+  then still unopened is only tested, and is checked as the move is played.
+- **Your turn.** Their moves never end a turn that's waiting for another seat, or move for it.
+- **Your seat.** A caravan admits a person unless it's on the road, has seven people or has that
+  name already. The last one hired gives up its seat exactly when all seven are taken. A hire is
+  refused, whole, exactly when the caravan is on the road or would pass seven. Neither hiring nor
+  dismissing removes a person.
 
 **Only tested:**
 - That the rows hold the whole speech, are filled as NOTES.md says, and are what listeners are sent.
@@ -118,6 +146,9 @@ They stop where the inn matches a connection to its seat, and sends each event a
   through the inn check every line that each guest is sent against the same referee.
 - That the news gives nothing away indirectly, as by its order. Journeys are played twice, with two
   traders' bags swapped, and everyone else must be sent the same lines until one is opened or sold.
+- That each computer trader moves once as a turn begins, and plays as NOTES.md says. The referee
+  checks their moves in random journeys, and other tests check their odds. Journeys are played
+  twice, with people's bags swapped and other forks ahead, and they must make the same moves.
 - The rest of the wording, parsing, joining, leaving and players who act at once.
 - The pace at which lines are taken, and that a long paste doesn't keep a player from the news.
 
@@ -131,6 +162,6 @@ departure, that player's place would stay taken.
 
 In src/, `bag`, `road`, `donkey`, `ballot` and `game` are the rules, which report what happens as
 `news`. `story` and `help` put that into words, `command` reads what players type, and `speech`
-breaks what they say into rows. `inn` keeps the caravans, `mail` their unsent lines, `timer` ends
-late turns, and `talk` serves a connection. `promises` has the terms that the game's claims use, and
-referee.tests has the referee.
+breaks what they say into rows. `bot` is a computer trader. `inn` keeps the caravans, `mail` their
+unsent lines, `timer` ends late turns, and `talk` serves a connection. `promises` has the terms that
+the game's claims use, and referee.tests has the referee.
