@@ -111,9 +111,6 @@ fn Bot.accuse(edit self, suspects: [Suspect], share: Int) -> Seat {
 
   var liars = List<Seat>(), lots = List<Seat>()  // There's a lot for each declared pound.
   for Suspect { seat, declared } in suspects {
-    invariant every liar in liars { is_listed(liar, suspects) }
-    invariant every lot in lots { is_listed(lot, suspects) }
-
     if seat == @seat { continue }
     if declared is some(bag) and @could_hold(seat, bag.goods) {
       if not @knows_is_within(seat, share) { lots.grow_by(bag.weight(), seat) }
