@@ -245,6 +245,8 @@ fn Journey.move_person(edit self, seat: Seat, order: Order, edit news: News) {
 }
 
 pub fn Inn.play(edit self, edit tx: Tx, guest: GuestId, order: Order) {
+  claim before Journey.move_person(_, _, obeyed, _) { obeyed == order }
+
   place = @place_of(guest)
   edit journey = @caravans.at_to_edit(place.caravan).journey else fail Refusal.not_started
   var news = News()
