@@ -1,9 +1,9 @@
 # Notes
 
 ## Open questions about the spec
-- Should practice be kept out of the default caravan? One person can now take `well` on the road
-  with computer traders. Until that journey ends, a plain `join NAME` is refused, with the advice to
-  name another caravan.
+- Should the others see a bluff's reward before the market? `look` lists every purse, so one that
+  didn't grow would show that its owner's declaration was their very bag, against rule 4. For now,
+  only its owner sees a reward until the market.
 
 ## Rules that must always hold
 1. The weight that I hear is exactly the cargo plus the water in it.
@@ -22,6 +22,9 @@
 11. A computer trader always makes one legal move, and never keeps me waiting or costs me my turn.
     Its bag is as secret as mine.
 12. A computer trader never keeps a person out of a seat between journeys.
+13. I earn exactly 2 coins for each fork at which my false declaration goes unopened, and never for
+    the truth or for silence.
+14. Another trader's reward never costs me a coin.
 
 ## Other rules
 - Seats are shuffled for each journey. The first seat drives at the first fork, and so on round.
@@ -35,6 +38,12 @@
 - A declaration is the whole bag, so a partial truth is a lie. It counts for one fork, and making
   none is fined like a lie. It names at most six of each item. Anything else can be said with `say`,
   which costs nothing.
+- A bluff is rewarded as the donkey crosses, whether or not it balked, and even if the bag was
+  opened at an earlier fork. The last declaration at the fork is judged against the bag as it was
+  before the crossing. The coins come from nobody.
+- Only the bluffer gets `Your bluff earns 2 coins.`, straight after the reading of the scale that
+  follows the crossing. On `look`, your own purse includes your rewards, and the others' purses show
+  only their tolls and fines. The market shows every purse in full.
 - The donkey always balks when it's over the limit, and balks again if one opened bag wasn't enough.
 - At a ford, the load that counts is the one on the near bank. So the donkey may come out of the
   river far over the ford's limit, without a balk.
@@ -47,10 +56,12 @@
   bridge and 12 to 17 for the climb, less 1 lb for each fork already passed. A toll is 1 to 3 coins.
 - Purses start at 0 and may go below it. Traders who tie for the most coins share the win.
 - A trader who leaves or is cut off can't come back to that journey or win it. Their bag stays on
-  the donkey, a move that they had made still counts, and the others play on, however few.
+  the donkey, a move that they had made still counts, a bluff that they had made is still rewarded,
+  and the others play on, however few.
 - Any member may start a journey, and nobody can join during one. There are no passwords and no
   limit on joins, so anyone who knows a caravan's name can join it. The server never lists caravans.
-  The default caravan is `well`.
+  The default caravan is `well`. Hiring and starting are allowed there too, since a newcomer who's
+  turned away is told how to form another.
 - Names are 1 to 16 ASCII letters or digits, are shown in lower case, and are unique in a caravan.
 - A line is at most 500 bytes, and speech can't hold control characters. After a burst of 60 lines,
   a player's lines are taken at five a second. News still reaches them at once, and any lines that
@@ -78,7 +89,7 @@
   nothing, and a computer trader's name is taken even if it would be the one to go.
 - When the last person leaves, the caravan ends, along with any journey.
 - They move as each turn begins, in seat order, just after its prompt and time line. They never talk
-  or change a move. They drive, pay, and can win like anyone.
+  or change a move. They drive, pay, earn rewards for bluffs, and can win like anyone.
 - Each draws two bags for a journey, and packs the first. A drawn bag has 2, 3 or 4 salt, and each
   other item is a sponge, wool or a pot, all with even odds.
 - If the second bag is lighter when dry, it declares that bag, as the roads so far would have left
