@@ -12,13 +12,15 @@ import ./road { Fork, Road }
 
 pub const min_traders = 4
 pub const max_traders = 7
-pub const fine = 2  // coins, between an opened bag's owner and each who voted to open it
+pub const fine = 2    // coins, between an opened bag's owner and each who voted to open it
+pub const reward = 2  // coins, from nobody, for a lie that isn't opened
 
 pub type Phase = packing | declaring | choosing | balking(Road) | over
 
 data Trader {
   has_left: Bool = false,
   purse: Int = 0,           // Tolls and fines can take this below zero.
+  rewards: Int = 0,         // These are apart from the purse, as they'd show who has been lying.
   move: Move? = none,       // in this turn
   declared: Goods? = none,  // at this fork
 
@@ -28,6 +30,8 @@ data Trader {
 }
 
 fn Trader.is_awaited(self) -> Bool { @move is none and not @has_left }
+
+fn Trader.full_purse(self) -> Int { add_to_tally(@purse, @rewards) }
 
 fn Trader.standing(self) -> Standing {
   Standing { purse: @purse, declared: @declared, is_awaited: @is_awaited(), has_left: @has_left }
@@ -434,6 +438,11 @@ fn Game.open(edit self, seat: Seat, road: Road, moves: [Move?], edit news: News)
   @announce(:opened(Opening { suspect, bag, was_honest, accusers, coins: fine, thrown }), edit news)
 }
 
+fn Game.gets_away_with_lie(self, seat: Seat) -> Bool {
+  trader = @traders[seat]
+  trader.declared is some(goods) and goods != @donkey.bags[seat].goods and not trader.is_opened
+}
+
 fn Game.cross(edit self, road: Road, edit news: News) {
   proved require @phase is :choosing, road == chosen_road(self)
   proved require nobody_has_moved(@traders)
@@ -452,9 +461,17 @@ fn Game.cross(edit self, road: Road, edit news: News) {
     @announce(:toll_paid(toll, payers), edit news)
   }
 
+  // Declarations are judged before the road changes the bags.
+  bluffers = List.filled_by(@traders.size, seat => @gets_away_with_lie(seat))
   @donkey.cross(road)
   @announce(:crossed(road), edit news)
   @announce(@weighing(), edit news)
+  for seat, has_bluffed in bluffers {
+    if not has_bluffed { continue }
+    @traders[seat].rewards = add_to_tally(@traders[seat].rewards, reward)
+    @tell(:only(seat), :rewarded(reward), edit news)
+  }
+
   if @fork_index + 1 == @route.size { return @sell(edit news) }
 
   @fork_index += 1
@@ -465,7 +482,7 @@ fn Game.sell(edit self, edit news: News) {
   @phase = :over
   var sales = List<Sale>()
   for seat, bag in @donkey.bags {
-    purse = @traders[seat].purse
+    purse = @traders[seat].full_purse()
     sales.push(Sale { seat, bag, purse, total: add_to_tally(purse, bag.value()) })
   }
 

@@ -179,6 +179,16 @@ test "nobody waits for a trader who has left, who can't win" {
 
   news = game.play_all(List.filled(3, Move.vote(:ford)))
   some(:sold(sales, winners)) = news.heard_by(0).last() else panic("nothing was sold")
-  expect sales.map(sale => sale.total) == [48, 42, 24, 48]
+  expect sales.map(sale => sale.total) == [50, 44, 26, 48]  // The three who stayed were bluffing.
   expect winners == [0]
+}
+
+test "a lie that gets through earns 2 coins at market, and only the liar hears of it" {
+  var game = packed([easy])
+  _ = game.play_all([cargo[0], spare, cargo[2], cargo[3]].map(goods => Move.declare(goods)))
+  news = game.play_all(List.filled(4, Move.vote(:climb)))
+  for seat in 0..4 { expect news.heard_by(seat).has(:rewarded(2)) == (seat == 1) }
+
+  some(:sold(sales, _)) = news.heard_by(0).last() else panic("nothing was sold")
+  expect sales.map(sale => (sale.purse, sale.total)) == [(0, 72), (2, 44), (0, 48), (0, 32)]
 }

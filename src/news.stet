@@ -45,6 +45,7 @@ pub type Event =
   | opened(Opening)
   | toll_paid(coins: Int, payers: List<Seat>)
   | crossed(Road)
+  | rewarded(coins: Int)  // for your own bluff
   | sold(List<Sale>, winners: List<Seat>)
 
 pub type Audience = everyone | only(Seat) | all_but(Seat)

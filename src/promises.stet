@@ -248,7 +248,8 @@ spec fn is_accurate(game: Game, event: Event) -> Bool {
         and load > limit
     }
     :sold(sales, winners) => sales.size == game.traders.size and every seat, sale in sales {
-      (sale.seat, sale.bag, sale.purse) == (seat, game.donkey.bags[seat], game.traders[seat].purse)
+      (sale.seat, sale.bag) == (seat, game.donkey.bags[seat])
+        and sale.purse == game.traders[seat].purse + game.traders[seat].rewards
         and sale.total == true_price(sale.bag) + sale.purse
         and winners.has(seat) == is_winner(game.traders, sales, seat)
     }
@@ -275,7 +276,7 @@ spec fn is_as_declared(game: Game, suspect: Suspect) -> Bool {
 // Whether everyone may hear this. It has no `else`, so that each new kind of event is judged.
 spec fn is_public(game: Game, event: Event) -> Bool {
   match event {
-    :own_bag(_) | :noted(_) => false
+    :own_bag(_) | :noted(_) | :rewarded(_) => false
 
     // These hold no goods and no votes.
     :asked_to_pack | :asked_to_declare | :asked_for_road | :moved(_) | :timed_out(_) => true
@@ -307,6 +308,7 @@ spec fn is_own(game: Game, seat: Seat, event: Event) -> Bool {
   seat < game.traders.size and match event {
     :own_bag(bag) => bag == game.donkey.bags[seat]
     :noted(move) => game.traders[seat].move == move
+    :rewarded(_) => true  // `Game.cross` says who may hear this.
     else => false
   }
 }

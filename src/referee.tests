@@ -47,15 +47,19 @@ fn wear(edit heap: List<Item>, road: Road) {
 data Player {
   seat: Size,
   heap: List<Item>,
-  purse: Int = 0,
+  purse: Int = 0,   // as the others know it
+  bluffs: Int = 0,  // those that got through
   has_left: Bool = false,
   move: Move? = none,       // the latest in this turn
   declared: Goods? = none,  // at this fork
+  is_bluffing: Bool = false,
   road_vote: Road? = none,
   first_declared: Goods? = none,
   was_ever_opened: Bool = false,
   heard: List<Event> = [],
 }
+
+fn Player.coins(self) -> Int { @purse + 2 * @bluffs }
 
 fn Player.is_awaited(self) -> Bool { @move is none and not @has_left }
 
@@ -176,6 +180,8 @@ pub fn Referee.play(edit self, seat: Size, move: Move) {
   @players[seat].move = move
   if move is :pack(goods) { @players[seat].heap = heap_of(goods) }
   if move is :declare(goods) {
+    @players[seat].is_bluffing =
+      heap_of(goods).map(item => item.kind) != @players[seat].heap.map(item => item.kind).sorted()
     if @forks_crossed == 0 { @players[seat].first_declared = goods }
     match replace(edit @players[seat].declared, goods) {
       none => @tell_all([:declared(seat, goods)])
@@ -248,6 +254,7 @@ fn Referee.open(edit self, seat: Size) {
   while heap.sum(item => item.weight()) > share { ditch.push(heap.remove(heap.size - 1)) }
 
   @opened.push(seat)
+  @players[seat].is_bluffing = false
   @players[seat].was_ever_opened = true
   suspect = @suspect(seat)
   opening = Opening { suspect, bag, was_honest, accusers, coins: 2, thrown: goods_in(ditch) }
@@ -284,6 +291,13 @@ fn Referee.balk_or_cross(edit self) {
 
 fn Referee.weigh_and_go_on(edit self) {
   @tell_all([:weighed(@load())])
+  for edit player in @players {
+    if replace(edit player.is_bluffing, false) {
+      player.bluffs += 1
+      player.heard.push(:rewarded(2))
+    }
+  }
+
   if @forks_crossed == 4 { return @sell() }
 
   @want = :declarations
@@ -298,7 +312,8 @@ fn Referee.weigh_and_go_on(edit self) {
 fn Referee.sell(edit self) {
   @want = :nothing
   sales = @players.map(player => {
-    Player { seat, purse, heap, .. } = player
+    Player { seat, heap, .. } = player
+    purse = player.coins()
     Sale { seat, bag: @as_bag(goods_in(heap)), purse, total: heap.sum(it => it.price()) + purse }
   })
 

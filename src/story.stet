@@ -36,6 +36,7 @@ pub fn tell(event: Event, names: [Text]) -> Text {
     :opened(opening) => search(opening, names)
     :toll_paid(toll, payers) => "The keeper takes {from_each(toll, payers, names)}."
     :crossed(road) => crossing(road)
+    :rewarded(amount) => "Your bluff earns {coins(amount)}."
     :sold(sales, winners) => market(sales, winners, names)
   }
 }
