@@ -223,7 +223,7 @@ pub fn Game.true_declaration(self, seat: Seat) -> Move {
 // Everything that this trader may know of the game as it stands.
 pub fn Game.view(self, seat: Seat) -> List<Event> {
   require seat < @traders.size
-  claim never panics
+  claim never panics except [add_to_tally]
   claim every event in result { is_accurate(self, event) }
   claim every event in result { is_public(self, event) or is_own(self, seat, event) }
   claim @phase is :packing or result.any(event => event is :weighed(_))
@@ -235,7 +235,9 @@ pub fn Game.view(self, seat: Seat) -> List<Event> {
     events.push(:own_bag(@donkey.bags[seat]))
   }
 
-  events.push(:standings(@traders.map(trader => trader.standing())))
+  var standings = @traders.map(trader => trader.standing())
+  standings[seat].purse = @traders[seat].full_purse()
+  events.push(:standings(standings))
   if @traders[seat].move is some(move) { events.push(:noted(move)) }
   match @phase {
     :packing => events.push(:asked_to_pack)

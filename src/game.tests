@@ -192,3 +192,19 @@ test "a lie that gets through earns 2 coins at market, and only the liar hears o
   some(:sold(sales, _)) = news.heard_by(0).last() else panic("nothing was sold")
   expect sales.map(sale => (sale.purse, sale.total)) == [(0, 72), (2, 44), (0, 48), (0, 32)]
 }
+
+test "a reward shows in my own purse, and nobody else can tell it from the truth" {
+  // Seat 0 declares the same in both games, and its bag weighs the same.
+  pots = Goods { pots: 6 }
+  var seen = List<List<Event>>()
+  for (secret, purse) in [(pots, -3), (Goods { salt: 4, sponges: 2 }, -1)] {
+    var game = unpacked([easy, easy])
+    _ = game.play_all([secret, pots, pots, pots].map(goods => Move.pack(goods)))
+    _ = game.play_all(List.filled(4, Move.declare(pots)))
+    news = game.play_all(List.filled(4, Move.vote(:bridge)))
+    expect game.view(0).any(event => event is :standings(rows) and rows[0].purse == purse)
+    seen.push(news.heard_by(1) + game.view(1))
+  }
+
+  expect seen[0] == seen[1]
+}

@@ -187,6 +187,8 @@ test "a time-out that comes after the last move doesn't cut the next turn short"
 // Plays a journey in which two traders hide their bags, and returns all that the others are sent
 // until one of those bags is opened or sold. If `is_swapped`, the two have each other's goods,
 // which no road lets the scale tell apart, and they try out other votes before their real ones.
+// They often declare the same goods, which are then the truth for one of them and a bluff for the
+// other.
 fn others_transcript(seed: u64, is_swapped: Bool) -> Text {
   var rng = random.new(seed), transcript = ""
   size = rng.between(4, 7)
@@ -195,6 +197,7 @@ fn others_transcript(seed: u64, is_swapped: Bool) -> Text {
   (hiders, watchers) = (seats[..2], seats[2..])
   var spare_bags = List.filled_by(size, _ => bag.draw_goods(edit rng))
   var cargo = List.filled_by(size, _ => bag.draw_goods(edit rng))
+  cover = cargo[hiders[0]]
   if is_swapped {
     spare_bags.swap(hiders[0], hiders[1])
     cargo.swap(hiders[0], hiders[1])
@@ -220,6 +223,7 @@ fn others_transcript(seed: u64, is_swapped: Bool) -> Text {
       order: Order = match phase {
         :packing => :pack(cargo[seat])
         :declaring if watchers.has(seat) and rng.below(2) == 0 => :declare_truth
+        :declaring if hiders.has(seat) and rng.below(2) == 0 => :declare(cover)
         :declaring => :declare(bag.draw_goods(edit rng))
         :choosing => :vote(road.Road.all[rng.below(3)])
         :balking(_) | :over => :open(party.names[unopened[0]])

@@ -19,10 +19,10 @@ pub data Opening {
   thrown: Goods,
 }
 
-// A trader's result. `purse` is what they had gained or lost on the road.
+// A trader's result. `purse` is what they had gained or lost on the road, with their rewards.
 pub data Sale { seat: Seat, bag: Bag, purse: Int, total: Int }
 
-// What everyone may know of a trader.
+// What everyone may know of a trader. Only your own purse includes the rewards for bluffs.
 pub data Standing { purse: Int, declared: Goods?, is_awaited: Bool, has_left: Bool }
 
 pub type Event =

@@ -276,7 +276,7 @@ spec fn is_as_declared(game: Game, suspect: Suspect) -> Bool {
 // Whether everyone may hear this. It has no `else`, so that each new kind of event is judged.
 spec fn is_public(game: Game, event: Event) -> Bool {
   match event {
-    :own_bag(_) | :noted(_) | :rewarded(_) => false
+    :own_bag(_) | :noted(_) | :rewarded(_) | :standings(_) => false
 
     // These hold no goods and no votes.
     :asked_to_pack | :asked_to_declare | :asked_for_road | :moved(_) | :timed_out(_) => true
@@ -285,10 +285,6 @@ spec fn is_public(game: Game, event: Event) -> Bool {
     // These hold only what was declared.
     :declared(seat, goods) | :redeclared(seat, goods) =>
       seat < game.traders.size and game.traders[seat].declared == goods
-    :standings(standings) => standings.size == game.traders.size
-      and every seat, trader in game.traders {
-        standings[seat].declared == trader.declared and standings[seat].purse == trader.purse
-      }
     :asked_for_bag(suspects, _) => not suspects.is_empty() and every suspect in suspects {
       is_as_declared(game, suspect) and not game.traders[suspect.seat].is_opened
     }
@@ -309,11 +305,20 @@ spec fn is_own(game: Game, seat: Seat, event: Event) -> Bool {
     :own_bag(bag) => bag == game.donkey.bags[seat]
     :noted(move) => game.traders[seat].move == move
     :rewarded(_) => true  // `Game.cross` says who may hear this.
+
+    // These hold only what was declared, and nobody else's rewards.
+    :standings(standings) => standings.size == game.traders.size
+      and every other, trader in game.traders {
+        standings[other].declared == trader.declared
+          and standings[other].purse
+            == trader.purse + if other == seat { trader.rewards } else { 0 }
+      }
     else => false
   }
 }
 
-// The two games differ at most in the others' goods and secret moves, with the same total weight.
+// The two games differ at most in the others' goods, secret moves and rewards, with the same total
+// weight.
 spec fn differ_only_in_secrets(a: Game, b: Game, seat: Seat) -> Bool {
   (a.phase, a.fork_index, a.traders.size) == (b.phase, b.fork_index, b.traders.size)
     and a.route == b.route
@@ -322,8 +327,9 @@ spec fn differ_only_in_secrets(a: Game, b: Game, seat: Seat) -> Bool {
     and a.traders[seat] == b.traders[seat]
     and a.donkey.bags[seat] == b.donkey.bags[seat]
     and every other, trader in a.traders {
-      b.traders[other] == Trader { ..trader, move: b.traders[other].move }
-        and (b.traders[other].move is none) == (trader.move is none)
+      twin = b.traders[other]
+      twin == Trader { ..trader, move: twin.move, rewards: twin.rewards }
+        and (twin.move is none) == (trader.move is none)
         and b.donkey.bags[other].wetness == a.donkey.bags[other].wetness
     }
 }

@@ -150,7 +150,8 @@ pub fn Referee.view(self, seat: Size) -> List<Event> {
   }
 
   standings = @players.map(player => {
-    Player { purse, declared, has_left, .. } = player
+    Player { declared, has_left, .. } = player
+    purse = if player.seat == seat { player.coins() } else { player.purse }
     Standing { purse, declared, has_left, is_awaited: player.is_awaited() }
   })
 
