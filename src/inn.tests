@@ -495,3 +495,196 @@ test "hiring, dismissing and giving up a seat add just one line for a guest who 
   expect party.read(2).starts_with("{backlog}bot5 gives up its seat.\ncy joins")
   expect party.read(0) == backlog + skipped
 }
+
+// The reward for a bluff. In these tests a trader is known by their place in the order of joining.
+const ann = 0
+const bob = 1
+const cy = 2
+const di = 3
+const easy = Fork { ford: 30, bridge: 30, climb: 30, toll: 3 }
+const steep = Fork { ..easy, climb: 12 }
+const reward_line = "Your bluff earns 2 coins.\n"
+
+fn Party.enter(edit self, trader: Seat, line: Str) {
+  some(:play(order)) = command.parse(line) else panic("that isn't a move: {line}")
+  expect @order(trader, order)
+}
+
+// Ann has packed `load`, and each of the others 6 wool. No fork but the first can cause a balk.
+fn at_first_fork(first: Fork = easy, load: Str = "4 salt 2 sponges") -> Party {
+  var party = four_on_the_road(), news = News()
+  edit journey = party.inn.caravans.at_to_edit("well").journey else panic("it has started")
+  journey.game = Game([Goods {}; 4], [first, easy, easy, easy], edit news)
+  party.enter(ann, "pack {load}")
+  for trader in [bob, cy, di] { party.enter(trader, "pack 6 wool") }
+  party
+}
+
+// Each of them in turn gives the command, with their own ending. Returns what each then hears.
+fn Party.all_enter(edit self, verb: Str, endings: [Str]) -> List<Text> {
+  for trader in 0..endings.size { _ = @read(trader) }
+  for trader, ending in endings { @enter(trader, "{verb} {ending}") }
+  List.filled_by(endings.size, trader => @read(trader))
+}
+
+// Ann and Bob declare these, Cy and Di the truth, and all vote for the road.
+fn Party.pass_fork(edit self, anns: Str, bobs: Str = "truth", way: Str = "climb") -> List<Text> {
+  _ = @all_enter("declare", [anns, bobs, "truth", "truth"])
+  @all_enter("vote", [way; 4])
+}
+
+// The words after the name, in that trader's last row of a table.
+fn row_of(name: Str, text: Str) -> List<Text> {
+  row = text.lines().last_where(line => line.starts_with("  {name} ")) else panic("no row: {text}")
+  row.words().list()[1..].map(word => Text(word))
+}
+
+fn Party.purses_seen_by(edit self, trader: Seat) -> Text {
+  seen = @look(trader)
+  @names.map(name => row_of(name, seen)[0]).join(" ")
+}
+
+fn takings(name: Str, heard: Str) -> Text { row_of(name, heard)[..3].join(" ") }
+
+fn rewards_in(heard: [Text]) -> List<Int> { heard.map(text => text.count(reward_line)) }
+
+test "a bluff's reward comes between the scale and the signpost, and is mine alone to see" {
+  var party = at_first_fork()
+  heard = party.pass_fork("6 sponges")
+  expect heard[ann].contains("\nThe scale says 54 lb.\n{reward_line}\n=== Fork 2 of 4")
+  expect rewards_in(heard) == [1, 0, 0, 0]
+  expect party.purses_seen_by(ann) == "2 0 0 0"
+  expect party.purses_seen_by(each(bob, cy, di)) == "0 0 0 0"
+}
+
+test "four bluffs earn 8 coins at market, which cost the others nothing" {
+  var party = at_first_fork()
+  for _ in 0..3 {
+    expect rewards_in(party.pass_fork("6 sponges")) == [1, 0, 0, 0]
+  }
+
+  heard = party.pass_fork("6 sponges")
+  expect rewards_in(heard) == [1, 0, 0, 0]
+  expect heard[ann].contains("\nThe scale says 54 lb.\n{reward_line}\n=== The market ===")
+  for market in heard {
+    expect party.names.map(name => takings(name, market))
+      == ["62 8 70", "48 0 48", "48 0 48", "48 0 48"]
+  }
+}
+
+test "a declaration is judged before the ford takes its salt, and a partial truth is a lie" {
+  var party = at_first_fork()
+  (declared, count) = each(("4 salt 2 sponges", 0), ("3 salt 2 sponges", 1), ("4 salt", 1))
+  heard = party.pass_fork(declared, way: "ford")
+  expect heard[ann].contains("Your bag: 3 salt, 2 sponges (soaked")
+  expect rewards_in(heard) == [count, 0, 0, 0]
+  expect party.purses_seen_by(ann) == "{2 * count} 0 0 0"
+}
+
+test "at a balk only an unopened lie is rewarded, and an opening counts for just that fork" {
+  var party = at_first_fork(steep)
+  expect rewards_in(party.pass_fork("6 sponges", "6 pots")) == [0, 0, 0, 0]
+  heard = party.all_enter("open", ["bob", "ann", "ann", "ann"])
+  expect heard[ann].contains("Into the ditch: 2 salt.\n")
+  expect heard[bob].contains("take a knock.\nThe scale says 46 lb.\n{reward_line}\n=== Fork 2")
+  expect rewards_in(heard) == [0, 1, 0, 0]
+  expect party.purses_seen_by(ann) == "-6 2 2 2"
+  expect party.purses_seen_by(bob) == "-6 4 2 2"
+
+  expect rewards_in(party.pass_fork("6 sponges")) == [1, 0, 0, 0]
+  expect party.purses_seen_by(ann) == "-4 2 2 2"
+}
+
+test "the truth doesn't become a bluff when the bag is cut down" {
+  var party = at_first_fork(steep)
+  _ = party.pass_fork("truth", "6 pots")
+  expect rewards_in(party.all_enter("open", ["bob", "ann", "ann", "ann"])) == [0, 1, 0, 0]
+  expect party.purses_seen_by(ann) == "6 -2 -2 -2"
+}
+
+test "a lie that's opened at the first of two balks earns nothing, though it lost no goods" {
+  var party = at_first_fork(steep)
+  _ = party.pass_fork("truth", "6 pots")
+  expect party.all_enter("open", ["bob"; 4])[bob].contains("THE DONKEY BALKS")
+  heard = party.all_enter("open", ["ann"; 4])
+  expect heard[bob].contains("=== Fork 2") and rewards_in(heard) == [0, 0, 0, 0]
+}
+
+test "the last declaration counts, an empty bag is a lie, and silence earns nothing" {
+  var party = at_first_fork()
+  _ = party.all_enter("declare", ["6 sponges", "truth"])
+  _ = party.all_enter("declare", ["truth", "5 wool", "empty"])
+  party.wait_out_turn()
+  expect rewards_in(party.all_enter("vote", ["climb"; 4])) == [0, 1, 1, 0]
+  expect [ann, bob, cy, di].map(trader => party.purses_seen_by(trader))
+    == ["0 0 0 0", "0 2 0 0", "0 0 2 0", "0 0 0 0"]
+}
+
+test "at a bridge the toll comes first, and the reward last" {
+  var party = at_first_fork()
+  lines = party.pass_fork("6 sponges", way: "bridge")[ann].lines()
+  at = lines.find_where(line => line.starts_with("The keeper takes 3 coins from each of "))
+    else panic("no toll was taken")
+  expect lines[at + 1..at + 4] == [
+    "The donkey clops over the planks, and the breeze airs the bags.",
+    "The scale says 54 lb.",
+    "Your bluff earns 2 coins.",
+  ]
+  expect party.purses_seen_by(ann) == "-1 -3 -3 -3"
+}
+
+test "a reward can win the journey, but not for a trader who has left" {
+  var party = at_first_fork(load: "6 wool")
+  for _ in 0..3 { _ = party.pass_fork("truth") }
+  _ = party.all_enter("declare", ["truth", "6 pots", "truth", "truth"])
+  quits = each(false, true)
+  if quits { party.leave(bob) } else { party.enter(bob, "vote climb") }
+  for trader in [ann, cy, di] { party.enter(trader, "vote climb") }
+
+  market = party.read(ann)
+  expect party.names.map(name => takings(name, market))
+    == ["48 0 48", "48 2 50", "48 0 48", "48 0 48"]
+  if quits {
+    sharers = market.cut_text("\nSharing the win: ").1 else panic("the win wasn't shared")
+    expect sharers.cut('.').0.split_text(", ").sorted() == ["ann", "cy", "di"]
+  } else {
+    expect market.contains("\nThe winner: bob.\n")
+  }
+}
+
+test "a trader who is behind still hears of their reward" {
+  var party = at_first_fork()
+  _ = party.all_enter("declare", ["6 sponges", "truth", "truth", "truth"])
+  _ = party.fall_behind(ann, 32 << 10)
+  for trader in 0..4 { party.enter(trader, "vote climb") }
+  expect party.read(ann).contains(reward_line)
+}
+
+test "a computer trader earns 2 coins for each fork at which its cover is false" {
+  dear = Fork { ..easy, toll: 200 }  // Nobody votes for this bridge.
+  var purses = Set<Int>()
+  for seed in 0..20 {
+    var party = set_out([Goods {}; 4], [dear, dear, dear, dear], u64(seed), hired: 3)
+    me = party.names.find("t0") else panic("t0 has no seat")
+    party.enter(me, "pack 6 wool")
+    var lies = [0; 4]
+    for _ in 0..4 {
+      game = party.game() else panic("there's another fork")
+      for (seat, move) in party.bot_moves() {
+        if move != game.true_declaration(seat) { lies[seat] += 1 }
+      }
+
+      party.enter(me, "declare truth")
+      party.enter(me, "vote climb")
+    }
+
+    heard = party.read(me)
+    for unwanted in ["BALKS", "The keeper", reward_line] { expect not heard.contains(unwanted) }
+    for seat, name in party.names {
+      expect row_of(name, heard)[1] == "{2 * lies[seat]}"
+      if seat != me { purses.add(2 * lies[seat]) }
+    }
+  }
+
+  expect purses.has(0) and purses.has(8)
+}
