@@ -63,6 +63,11 @@ declared it exactly, each trader who voted to open it pays them 2 coins. If not,
 of those 2 coins. A declaration is the whole bag, so leaving something out is fined as a lie. Bags
 are opened until the load is light enough.
 
+A bluff that gets through pays. As the donkey crosses, you earn 2 coins if your last declaration at
+that fork was false and your bag wasn't opened there. Making no declaration earns nothing. The coins
+come from nobody, and count toward the win. `look` shows them in your own purse, but the others
+don't see them until the market, since that would tell them whether you had lied.
+
 The market buys whatever survived, and the trader with the most coins wins. NOTES.md has the fine
 print on ties, silence and leaving.
 

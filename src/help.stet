@@ -1,6 +1,6 @@
 // What a newcomer needs to read.
 import ./bag { bag_size }
-import ./game { fine, max_traders, min_traders }
+import ./game { fine, max_traders, min_traders, reward }
 import ./road { fork_count }
 import ./story
 
@@ -37,6 +37,8 @@ pub fn rules() -> Text {
     the limit. If its owner declared it exactly, each accuser pays them {fine} coins.
     If not, they pay each accuser {fine}. This goes on until the load is light enough.
     A declaration is the whole bag, so leaving something out is fined as a lie.
+    A lie earns you {reward} coins as the donkey crosses, unless your bag was opened at
+    that fork. Silence earns nothing. Others don't see these coins until market.
     The market buys whatever survived, and the richest trader wins.
     """
 }

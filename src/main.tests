@@ -699,3 +699,31 @@ test "each computer trader has its own luck, which is new for each journey" with
     expect openings.all(declared => Set.of(declared).size > 1)
   })
 }
+
+test "practice may take the default caravan, and a newcomer is told how to form another"
+    with scenarios {
+  with_server(() => {
+    expect send("ann", "join ann\nhire 3\nstart").contains("> Pack 6 items")
+    expect send("bob", "join bob")
+      .ends_with("\n! That caravan is on the road. To form another, type: join NAME CARAVAN\n")
+  })
+}
+
+test "bluffers who vote at the same moment each earn what the rules promise, once" with scenarios {
+  with_server(() => {
+    start_journey()
+    expect send("ann", "rules").contains("\nA lie earns you 2 coins as the donkey crosses")
+    _ = all_send(four, "pack 6 sponges")
+    _ = all_send(four, "declare 6 wool")
+    replies = simulate(only: [], () => tasks.map(four, name => send(name, "vote climb")))
+    for seat, name in four {
+      heard = replies[seat] + receive(name)
+      expect heard.count("Your bluff") == 1
+      expect heard.contains("\nThe scale says 24 lb.\nYour bluff earns 2 coins.\n\n=== Fork 2")
+
+      seen = send(name, "look")
+      expect seen.contains("\n  {name.pad_end(6)}  2      thinking")
+      expect seen.count("  0      thinking") == 3
+    }
+  })
+}
