@@ -25,6 +25,7 @@ fn play(port: net.Port, caravan: Int, seat: Int, hired: Size = 0) -> Int {
   if hired > 0 { server.send("hire {hired}\nstart\n") }
 
   var suspect = "", scale = 0, sold_weight = 0, is_at_market = false, balks = 0, forks = 0
+  var is_bluffing = false, bluffs = 0, rewards = 0
   loop {
     line = server.read_line(1000).utf8_lossy()
     if line.starts_with("! ") { panic("a move was refused: {line}") }
@@ -36,6 +37,15 @@ fn play(port: net.Port, caravan: Int, seat: Int, hired: Size = 0) -> Int {
     if line.starts_with("=== The market") { is_at_market = true }
     if is_at_market and line.ends_with(" lb)") { sold_weight += pounds_in(line) }
     if line.contains("  declared ") { suspect = line.words().first() else panic("no name") }
+
+    // The odd seats always declare 6 wool.
+    if line.starts_with("Your bag: ") {
+      is_bluffing = seat % 2 == 1 and not line.contains("6 wool")
+    }
+
+    if line.starts_with("trader{seat}'s bag is opened") { is_bluffing = false }
+    if line.starts_with("The donkey ") and is_bluffing { bluffs += 1 }
+    if line == "Your bluff earns 2 coins." { rewards += 1 }
 
     reply = if line.starts_with("trader{seat} joins") and line.count(",") == caravan_size - 1 {
       "start"
@@ -55,6 +65,10 @@ fn play(port: net.Port, caravan: Int, seat: Int, hired: Size = 0) -> Int {
   }
 
   if forks != 4 { panic("there were {forks} forks") }
+  if rewards != bluffs {
+    panic("{bluffs} bluffs got through, and {rewards} were rewarded")
+  }
+
   if sold_weight != scale {
     panic("the scale said {scale} lb, but the bags weigh {sold_weight}")
   }
