@@ -104,14 +104,19 @@ They stop where the inn matches a connection to its seat, and sends each event a
   when they had declared what was in it. Each seat hears every event that's addressed to it.
 - **Secrets.** No event shows a bag to anyone but its owner, except as it's opened at a balk or
   sold. None shows a trader's packing or vote to another during its turn. What `look` reports
-  doesn't depend at all on the others' goods or secret moves, beyond the total weight and who has
-  moved. `declare truth` declares the goods of the seat that plays it, and any other declaration is
-  the one that was given. The game's bags are private to it, but the inn handles each packing and
-  draws the spare bags. That it doesn't pass those on is only tested.
-- **Coins.** A purse starts at 0, and changes by exactly its owner's tolls and fines. A true
-  declaration never costs its owner a fine. The market's total is the purse plus the table's price
-  for what's in the bag, and the winners are the richest of those who stayed. Nobody counts as gone
-  unless the game was told that they left.
+  doesn't depend at all on the others' goods, secret moves or rewards, beyond the total weight and
+  who has moved. `declare truth` declares the goods of the seat that plays it, and any other
+  declaration is the one that was given. The game's bags are private to it, but the inn handles each
+  packing and draws the spare bags. That it doesn't pass those on is only tested.
+- **Coins.** A purse starts at 0, and changes by exactly its owner's tolls, fines and rewards. A
+  true declaration never costs its owner a fine. The market's total is the purse plus the table's
+  price for what's in the bag, and the winners are the richest of those who stayed. Nobody counts as
+  gone unless the game was told that they left.
+- **Bluffs.** As the donkey crosses, you earn exactly 2 coins if your last declaration at that fork
+  didn't match your bag before the crossing, and the bag wasn't opened there. You never earn a
+  reward otherwise, lose one, or pay for another's. The purse that `look` reports as yours includes
+  your rewards, and so does the market's. A crossing tells a trader of a reward only if they earned
+  it. That it always tells them, straight after the scale, is only tested.
 - **The end.** Four forks take at most 25 turns with four traders, or 37 with seven. A move is
   accepted exactly when it's of the kind that's wanted, with six items in a pack and no vote for an
   opened bag. A turn ends when everyone has moved or left, or when the game is told that time is up.
@@ -150,7 +155,8 @@ They stop where the inn matches a connection to its seat, and sends each event a
 - That each line reaches the right player, and that the timer ends a late turn. Random journeys
   through the inn check every line that each guest is sent against the same referee.
 - That the news gives nothing away indirectly, as by its order. Journeys are played twice, with two
-  traders' bags swapped, and everyone else must be sent the same lines until one is opened or sold.
+  traders' bags swapped, and everyone else must be sent the same lines until one is opened or sold,
+  even where the swap turns a true declaration into a bluff.
 - That each computer trader moves once as a turn begins, and plays as NOTES.md says. The referee
   checks their moves in random journeys, and other tests check their odds. Journeys are played
   twice, with people's bags swapped and other forks ahead, and they must make the same moves.

@@ -75,9 +75,14 @@ pub type Game {
     if old @phase is not :over { @turn + turns_left(self) <= old @turn + turns_left(old self) }
   }
 
-  // A purse changes only by its owner's tolls and fines, and a packed bag only by the road or by
-  // being opened. `play` claims this too, after its move.
+  // A purse changes only by its owner's tolls and fines, rewards only by their bluffs, and a packed
+  // bag only by the road or by being opened. `play` claims this too, after its move.
   claim every pub method except [play] { is_settled(old self, self) }
+
+  // A reward is never taken back, or paid for out of another's.
+  claim every method {
+    every seat, was in old @traders { @traders[seat].rewards >= was.rewards }
+  }
 
   // Nobody loses their chance to move or to win, except by leaving.
   claim every method except [leave] { has_same_company(old @traders, @traders) }
@@ -314,7 +319,9 @@ fn Game.try_road(edit self, road: Road, edit news: News) {
   proved require opened_are_light(@traders, @donkey, @route[@fork_index].share(road))
   claim turns_left(self) <= unopened_count(old @traders) + turns_beyond_fork(old self)
   claim if has_crossed(old self, self) {
-    pays_tolls(old self, road, self) and has_taken(old @donkey, road, @donkey)
+    pays_tolls(old self, road, self)
+      and pays_rewards(old self, self)
+      and has_taken(old @donkey, road, @donkey)
   } else {
     @phase == :balking(road) and @traders == old @traders and @donkey == old @donkey
   }
@@ -451,10 +458,20 @@ fn Game.cross(edit self, road: Road, edit news: News) {
   proved require not is_overloaded(@donkey, @route[@fork_index], road)
   claim turns_left(self) == turns_beyond_fork(old self)
   claim has_crossed(old self, self) and pays_tolls(old self, road, self)
+  claim pays_rewards(old self, self)
   claim has_taken(old @donkey, road, @donkey)
   claim @phase is :over or every trader in @traders { trader.declared is none }
   claim before Donkey.cross(_, taken) { taken == road }
   claim Donkey.cross.calls.size == 1
+
+  // Only a trader who has earned a reward hears of one.
+  claim before Game.tell(_, audience, event, _) {
+    if event is :rewarded(coins) {
+      audience is :only(seat)
+        and seat < (old @traders).size
+        and coins == reward_due(old self, seat, (old @traders)[seat].is_opened) == 2
+    }
+  }
 
   if road is :bridge {
     toll = @fork().toll
@@ -484,6 +501,9 @@ fn Game.sell(edit self, edit news: News) {
   @phase = :over
   var sales = List<Sale>()
   for seat, bag in @donkey.bags {
+    // This makes the proof of the announcement much quicker.
+    invariant sales.size == seat and every at, sale in sales { is_fair_sale(self, at, sale) }
+
     purse = @traders[seat].full_purse()
     sales.push(Sale { seat, bag, purse, total: add_to_tally(purse, bag.value()) })
   }

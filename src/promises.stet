@@ -182,11 +182,51 @@ spec fn opens_only_by_vote(was: Game, moves: [Move?], now: Game) -> Bool {
   }
 }
 
+// What a crossing owes this seat: nothing for silence, the truth or an opened bag, and otherwise 2.
+spec fn reward_due(game: Game, seat: Int, is_opened: Bool) -> Int {
+  require 0 <= seat < game.traders.size
+
+  if game.traders[seat].declared is none or has_told_truth(game, seat) or is_opened { 0 } else { 2 }
+}
+
+spec fn pays_rewards(was: Game, now: Game) -> Bool {
+  now.traders.size == was.traders.size and every seat, trader in was.traders {
+    now.traders[seat].rewards == trader.rewards + reward_due(was, seat, trader.is_opened)
+  }
+}
+
+// Whether this bag has been opened at this fork, once the turn with these moves is over.
+spec fn is_opened_after(was: Game, moves: [Move?], seat: Int) -> Bool {
+  require 0 <= seat < was.traders.size == moves.size
+
+  if was.phase is not :balking(_) { return false }
+  was.traders[seat].is_opened or match rightful_winner(bag_votes(moves), driver_of(was)) {
+    some(owner) => owner == seat
+    none => is_next_to_open(was, seat)
+  }
+}
+
+// Rewards are paid only in a turn in which the donkey crosses, and go by the declarations and bags
+// as that turn found them.
+spec fn rewards_only_bluffs(was: Game, moves: [Move?], now: Game) -> Bool {
+  moves.size == was.traders.size == now.traders.size and every seat, trader in was.traders {
+    if was.phase is :choosing | :balking(_) {
+      is_opened = is_opened_after(was, moves, seat)
+      due = if has_crossed(was, now) { reward_due(was, seat, is_opened) } else { 0 }
+      now.traders[seat].is_opened == is_opened and now.traders[seat].rewards == trader.rewards + due
+    } else {
+      now.traders[seat].rewards == trader.rewards
+    }
+  }
+}
+
 // What a turn with these moves does to each trader and their bag.
 spec fn is_outcome(was: Game, moves: [Move?], now: Game) -> Bool {
+  if not rewards_only_bluffs(was, moves, now) { return false }
   opens_only_by_vote(was, moves, now) and every seat, trader in was.traders {
     match was.phase {
       :packing => now.traders[seat].purse == trader.purse
+        and now.traders[seat].declared is none
         and is_as_packed(was.donkey.bags[seat], moves[seat], now.donkey.bags[seat])
       :declaring | :over => now.traders[seat].purse == trader.purse
         and now.traders[seat].declared == trader.declared
@@ -248,13 +288,18 @@ spec fn is_accurate(game: Game, event: Event) -> Bool {
         and load > limit
     }
     :sold(sales, winners) => sales.size == game.traders.size and every seat, sale in sales {
-      (sale.seat, sale.bag) == (seat, game.donkey.bags[seat])
-        and sale.purse == game.traders[seat].purse + game.traders[seat].rewards
-        and sale.total == true_price(sale.bag) + sale.purse
-        and winners.has(seat) == is_winner(game.traders, sales, seat)
+      is_fair_sale(game, seat, sale) and winners.has(seat) == is_winner(game.traders, sales, seat)
     }
     else => true
   }
+}
+
+spec fn is_fair_sale(game: Game, seat: Int, sale: Sale) -> Bool {
+  require 0 <= seat < game.traders.size
+
+  (sale.seat, sale.bag) == (seat, game.donkey.bags[seat])
+    and sale.purse == game.traders[seat].purse + game.traders[seat].rewards
+    and sale.total == true_price(sale.bag) + sale.purse
 }
 
 spec fn is_winner(traders: [Trader], sales: [Sale], seat: Int) -> Bool {
