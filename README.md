@@ -83,8 +83,10 @@ seat if a person joins a full caravan. NOTES.md says exactly how they play.
 
 ## How sure we are
 
-Most of the proofs are about one game and the events that it reports, whether as news or for `look`.
-They stop where the inn matches a connection to its seat, and sends each event as a line of text.
+Most of the proofs are about one game: the moves that it's given, and the events that it reports, as
+news or for `look`. They rely on the code around the game, called the inn, for three things that are
+only tested: that each person and computer trader has a seat of their own, that the game gets the
+bag or vote that you typed, and that you're sent your own events, in the right words.
 
 **Proved,** for every game:
 - **Weight.** Every reading of the scale, and the load given at a balk, is exactly the cargo plus
@@ -94,20 +96,20 @@ They stop where the inn matches a connection to its seat, and sends each event a
   road changes it exactly as the rules above say, and nothing else does, unless it's opened.
 - **Balks.** The donkey balks only when its load is over the chosen road's limit, and never sets out
   on a road while it's over that limit. At a balk there's always an unopened bag to vote for, and no
-  other kind can be opened. Cutting a bag down leaves it within its share, and takes nothing from
-  one that already was.
-- **Votes.** The road, and the bag if anyone voted for one, is the one with the most votes. A tie
-  goes to the driver's choice, or to the next trader's who backed one of the tied. With no votes,
-  the bag is the first unopened one from the driver's. Declarations lapse as the donkey crosses.
+  other kind can be opened. An opened bag ends up within its share. That it loses no more than it
+  has to, and nothing if it was already within its share, is only tested.
+- **Votes.** The road or bag with the most votes is chosen. A tie goes to the driver's choice, or
+  else to that of the next trader who backed one of the tied. With no votes, the donkey takes the
+  ford, and the bag is the first unopened one from the driver's. Declarations lapse as it crosses.
 - **Announcements.** A signpost gives the limits, the toll and the driver that the game goes by. The
-  road that's announced is the one that was chosen. An opened bag's owner is called honest exactly
-  when they had declared what was in it. Each seat hears every event that's addressed to it.
+  result of a road vote names the road that won. An opened bag's owner is called honest exactly
+  when they had declared what was in it.
 - **Secrets.** No event shows a bag to anyone but its owner, except as it's opened at a balk or
   sold. None shows a trader's packing or vote to another during its turn. What `look` reports
   doesn't depend at all on the others' goods, secret moves or rewards, beyond the total weight and
-  who has moved. `declare truth` declares the goods of the seat that plays it, and any other
-  declaration is the one that was given. The game's bags are private to it, but the inn handles each
-  packing and draws the spare bags. That it doesn't pass those on is only tested.
+  who has moved. `declare truth` declares your own goods, and any other declaration is just the
+  goods that you named. The inn sees what you pack, and draws a random bag in case you don't. That
+  it keeps those secret is only tested.
 - **Coins.** A purse starts at 0, and changes by exactly its owner's tolls, fines and rewards. A
   true declaration never costs its owner a fine. The market's total is the purse plus the table's
   price for what's in the bag, and the winners are the richest of those who stayed. Nobody counts as
@@ -123,13 +125,15 @@ They stop where the inn matches a connection to its seat, and sends each event a
 
 **Proved,** of talk:
 - **Rows.** Each row that a speech is broken into begins with the speaker's name and `says:`, and is
-  at most 79 columns, counting one for an ASCII character and two for any other.
-- **Falling behind.** Adding talk to a player's outbox never cuts them off. With under 32 KB
-  waiting, it's added whole, at the end. Otherwise none of it is, and the line about skipped talk is
-  added unless it's still waiting. Anything else is added whole, unless it would take them past
-  64 KB, which cuts them off.
-- **Changed moves.** As the game records a changed move, all that it reports to the others is a
-  changed declaration. It never reports a first move as one.
+  at most 79 columns, counting one for an ASCII character and two for any other. That speech can't
+  hold control characters, which could start a false row, is only tested.
+- **Falling behind.** Others' talk never cuts you off. If under 32 KB is waiting to be sent to you,
+  it's added whole, at the end. Otherwise you miss all of it, and get the line about skipped talk,
+  unless one is still waiting. Anything else is added whole, unless it would take you past 64 KB,
+  which marks you as cut off. That you then lose your seat isn't proved, and REVIEWS.md has a case
+  in which you keep it.
+- **Changed moves.** If you change a move, the others are told only if it's a declaration. Your
+  first move of a turn is never reported as a change.
 
 **Proved,** of computer traders:
 - **No cheating.** One hears only events that are addressed to its seat, and the move that's played
@@ -138,7 +142,7 @@ They stop where the inn matches a connection to its seat, and sends each event a
 - **Moves.** It answers each prompt that it hears with a move of the right kind, and nothing else
   with any. It packs six items. At a balk it votes for a listed bag or for its own. That its own is
   then still unopened is only tested, and is checked as the move is played.
-- **Your turn.** Their moves never end a turn that's waiting for another seat, or move for it.
+- **Your turn.** They never move for you, or end a turn that's waiting for you.
 - **Your seat.** A caravan admits a person unless it's on the road, has seven people or has that
   name already. The last one hired gives up its seat exactly when all seven are taken. A hire is
   refused, whole, exactly when the caravan is on the road or would pass seven. Neither hiring nor
@@ -148,10 +152,11 @@ They stop where the inn matches a connection to its seat, and sends each event a
 - That the rows hold the whole speech, are filled as NOTES.md says, and are what listeners are sent.
 - Which lines count as talk, and that a player who stops reading in a flood keeps their seat and
   gets all the news, while one who keeps up hears everything.
-- Which items are thrown out and that no more go than have to.
+- Which items are thrown out.
 - That no news is left out, such as a new weight, and the details that aren't listed above, such as
-  who is said to have paid. Random games check all that each seat hears and sees, after every step,
-  against a referee in the tests that shares no logic with the game.
+  who is said to have paid, or which road a crossing describes. Random games check all that each
+  seat hears and sees, after every step, against a referee in the tests that shares no logic with
+  the game.
 - That each line reaches the right player, and that the timer ends a late turn. Random journeys
   through the inn check every line that each guest is sent against the same referee.
 - That the news gives nothing away indirectly, as by its order. Journeys are played twice, with two
