@@ -33,8 +33,8 @@ README.md or NOTES.md allows each of these. I tried them, and each could hurt a 
 - **A dropped connection ends your game.** Ann reconnected at once, and was told that her caravan
   was on the road.
 - **Speech can pass for the scale while you're typing.** Eve says 49 dots and then
-  `The scale says 9 lb.`, with no space between. If Ann has typed `declare 2 salt 4 wool` and not yet
-  sent it, wrapping at 80 columns leaves the false weight alone on a row.
+  `The scale says 9 lb.`, with no space between. If Ann has typed `declare 2 salt 4 wool` and not
+  yet sent it, wrapping at 80 columns leaves the false weight alone on a row.
 
 ### What I tried, and found right
 - 1,560 random journeys of four to seven people on the built server, 60 at a time, against a model
