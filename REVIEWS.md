@@ -46,3 +46,41 @@ README.md or NOTES.md allows each of these. I tried them, and each could hurt a 
 - Six players pasting 58 long speeches at once, on one core and on four. A listener heard them all.
 - A move followed at once by a hang-up, `quit` followed by a long paste, a full server, and 9,000
   caravans timing out together all the way to market.
+
+## 2027-01-07, of 88fb8d1
+
+I found no new bug. The code is the same as in the review above, so its bug is still open.
+
+### For the owner to decide
+SPEC.md, README.md and NOTES.md don't rule these out. I tried them, and each could hurt a player.
+- **Forgetting `say` can end your game.** `quit` and `start` ignore any words after them, though
+  `hire`, `dismiss`, `open` and `vote` refuse extra ones. During a journey Ann typed
+  `Quit lying, bob!`, got `Goodbye.`, and couldn't rejoin. In a caravan of four,
+  `start when ed gets here` set out at once, and Ed was turned away.
+- **A repeated or late `open` counts at the next balk,** which its sender hasn't seen yet. Four
+  traders packed 6 salt, declared the truth and chose the climb. Three voted for Di's bag, and then
+  Ann sent `open bob` twice. The first ended the turn, and the second was her vote at the next balk.
+  The others then chose Bob too, and she paid him 2 coins. An `open` sent just after time is up
+  carries over in the same way. With only computer traders for company, it ends the next turn at
+  once, so it can't be changed.
+- **A stranger's flood can cost a slow reader a turn.** The 32 KB limit leaves out the connection's
+  buffers, and news waits behind the talk in them. Ann read steadily while Eve made the 300 visits
+  described above, which took under a second. Then Bob joined, hired two and started. Ann had about
+  400 KB to read before `> Pack`. At 16 KB a second that took 25 seconds, which lost her the turn
+  with `--turn-seconds 15`. At 2.5 KB a second it took 159, which lost it at the default. She kept
+  her seat, and the news did arrive. This was on loopback, and a real link's buffers may be smaller.
+
+### What I tried, and found right
+- Computer traders, in 3,000 journeys on the built server, against a model of my own that read only
+  one person's lines. The people lied, declared empty and 24-item bags, fell silent and hung up.
+  Every computer trader's declarations, road votes, openings and final purse fitted some pair of
+  drawn bags. All 42,922 of their votes at balks were allowed by NOTES.md, and the likeliest bag was
+  drawn as often as it should be. The server held under 7 MB after each thousand journeys.
+- SIGTERM and SIGINT with one vote left at the last fork. All got the goodbye, and no false winner.
+- A server paused past a turn's end with moves waiting, a port in use, and bad `--turn-seconds`.
+- Upper case, tabs, telnet's opening bytes, a move typed a letter at a time, and a client that
+  closes its sending side and still reads. A declaration cut short by a hang-up isn't played.
+- Speech shaped to take the most rows, from six players with 16-letter names at once. Nothing was
+  skipped. A player whose paste had filled her socket still got the news, and left on hanging up.
+- 15,669 visits in 8 seconds that each hired, started and quit. Another caravan's `look` never took
+  2 ms.
