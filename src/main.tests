@@ -727,3 +727,35 @@ test "bluffers who vote at the same moment each earn what the rules promise, onc
     }
   })
 }
+
+test "forgetting say doesn't end my game" with scenarios {
+  with_server(() => {
+    refusal = "! Type quit by itself. To talk, type: say SOMETHING\n"
+    start_journey()
+    expect send("ann", "Quit lying, bob!") == refusal
+    for name in four[1..] { expect receive(name) == "" }
+    expect send("ann", "pack 6 wool") == "You pack 6 wool.\n"
+    expect send("ann", "  QUIT  ") == "Goodbye.\n"
+    for name in four[1..] { expect receive(name) == "ann has decided.\nann has left.\n" }
+
+    _ = receive("ed")
+    expect send("ed", "quit now") == refusal
+    expect send("ed", "join ed oasis").starts_with("ed joins")
+  })
+}
+
+fn untimed(look: Str) -> Text { look.cut_text("  You have ").0 }
+
+test "forgetting say doesn't start a journey, and help and look ignore extra words" with scenarios {
+  with_server(() => {
+    gather(four)
+    expect send("ann", "start when ed gets here")
+      == "! Type start by itself. To talk, type: say SOMETHING\n"
+    gather(["ed"])
+    expect send("ed", "start").lines()[1].count(", ") == 4
+    _ = receive("ann")
+    expect send("ann", "help pack") == send("ann", "help")
+    expect send("ann", "rules of salt") == send("ann", "rules")
+    expect untimed(send("ann", "look at bob")) == untimed(send("ann", "look"))
+  })
+}
