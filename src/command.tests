@@ -1,3 +1,5 @@
+import ./help
+
 expect parse("  ") is none
 expect parse("JOIN Ann") == :join("ann", "well")
 expect parse("join ann Oasis2") == :join("ann", "oasis2")
@@ -46,4 +48,43 @@ test "speech can't move the cursor or turn the text around" {
 
 test "any bytes are a command, a blank line or a mistake" (line: List<u8>) {
   _ = parse(line) catch mistake { expect not mistake.advice.is_empty() }
+}
+
+// One line for each command that `help` lists, and whether it only asks to be shown something.
+const examples: [(Str, Bool)] = [
+  ("join ann", false),
+  ("hire", false),
+  ("dismiss bot1", false),
+  ("start", false),
+  ("pack 6 wool", false),
+  ("declare truth", false),
+  ("vote ford", false),
+  ("open bob", false),
+  ("say hello", false),
+  ("quit", false),
+  ("look", true),
+  ("rules", true),
+  ("help", true),
+]
+
+test "the examples cover every command" {
+  for row in help.commands.lines() {
+    for verb in row.cut_text("  ").0.split_text(", ").map(usage => usage.cut(' ').0) {
+      expect examples.any(((line, _)) => line.cut(' ').0 == verb)
+    }
+  }
+}
+
+type Word = lying | bob | now | when | salt | truth | ford | quit | start
+
+test "a command that does something never drops words, and one that only shows ignores them" (
+  first: Word,
+  rest: List<Word>,
+) {
+  chatter = ([first] + rest).map(word => word.name).join(" ")
+  for (line, only_shows) in examples {
+    plain = parse(line)
+    is_ignored = (parse("{line} {chatter}") == plain) catch _ { false }
+    expect is_ignored == only_shows
+  }
 }
