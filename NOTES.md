@@ -25,6 +25,7 @@
 13. I earn exactly 2 coins for each fork at which my false declaration goes unopened, and never for
     the truth or for silence.
 14. Another trader's reward never costs me a coin.
+15. A line that's refused changes nothing, and tells the others nothing.
 
 ## Other rules
 - Seats are shuffled for each journey. The first seat drives at the first fork, and so on round.
@@ -63,6 +64,7 @@
   The default caravan is `well`. Hiring and starting are allowed there too, since a newcomer who's
   turned away is told how to form another.
 - Names are 1 to 16 ASCII letters or digits, are shown in lower case, and are unique in a caravan.
+- `look`, `help` and `rules` ignore any words after them. No other command does.
 - A line is at most 500 bytes, and speech can't hold control characters. After a burst of 60 lines,
   a player's lines are taken at five a second. News still reaches them at once, and any lines that
   are being held back are dropped if they hang up. A longer line counts as one for each 500 bytes.

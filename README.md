@@ -26,6 +26,7 @@ give `--turn-seconds`. Players connect with any line client, such as `nc 127.0.0
 | `look`, `rules`, `help`, `quit` | Shows where things stand, explains, or leaves |
 
 A line from the server that asks for a move begins with `>`, and a refusal begins with `!`.
+`quit` and `start` are refused if any words follow them, in case you meant to `say` those.
 
 Speech comes in rows that each begin with the speaker's name, as in `bob says: `, so that it can't
 pass for the server's word. The server can't know a terminal's width, so this protects terminals of

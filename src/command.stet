@@ -34,7 +34,10 @@ pub fn parse(line: [u8]) -> Command? {
   match verb.lower_ascii() {
     "join" => parse_join(rest)
     "say" => :say(parse_speech(rest))
-    "quit" => :quit
+    "quit" => {
+      if not rest.is_empty() { fail stray_words("quit") }
+      :quit
+    }
     "help" | "?" => :help
     "rules" => :rules
     "look" => :look
@@ -43,7 +46,10 @@ pub fn parse(line: [u8]) -> Command? {
       [name] = rest else fail Mistake { advice: "Type: dismiss NAME" }
       :dismiss(parse_name(name))
     }
-    "start" => :start
+    "start" => {
+      if not rest.is_empty() { fail stray_words("start") }
+      :start
+    }
     "pack" => :play(:pack(parse_goods(rest)))
     "declare" => :play(parse_declaration(rest))
     "vote" => :play(:vote(parse_road(rest)))
@@ -53,6 +59,11 @@ pub fn parse(line: [u8]) -> Command? {
     }
     else => fail Mistake { advice: "That isn't a command. For a list, type: help" }
   }
+}
+
+// For a command that can't be undone, and that a sentence may well begin with.
+fn stray_words(verb: Str) -> Mistake {
+  Mistake { advice: "Type {verb} by itself. To talk, type: say SOMETHING" }
 }
 
 fn parse_join(words: [Str]) -> Command {
