@@ -7,6 +7,11 @@ fn with_server(scenario: fn()) {
   scenarios.run(main, settings: ["--listen", "127.0.0.1:8090"], scenario)
 }
 
+fn with_turns_of(seconds: Int, scenario: fn()) {
+  flags: List<Text> = ["--listen", "127.0.0.1:8090", "--turn-seconds", "{seconds}"]
+  scenarios.run(main, settings: flags, scenario)
+}
+
 // Sends text on the named connection, which stays open, and returns the lines that arrive.
 fn exchange(connection: Str, text: Str) -> Text {
   write_bytes(connection, text, 200ms).bytes().utf8_lossy().replace("\r\n", "\n")
@@ -405,8 +410,7 @@ test "a spare bag can't be learned from an earlier journey" with scenarios {
 
 test "--turn-seconds sets the length of a turn" with scenarios {
   seconds = each(5, 1200)
-  flags: List<Text> = ["--listen", "127.0.0.1:8090", "--turn-seconds", "{seconds}"]
-  scenarios.run(main, settings: flags, () => {
+  with_turns_of(seconds, () => {
     gather(four)
     expect send("ann", "start").ends_with("  You have {seconds.with_commas()} seconds.\n")
     wait(Duration.from_seconds(seconds - 1))
@@ -635,14 +639,14 @@ fn await_news(connection: Str, limit: Duration) -> Text {
 }
 
 // Ann, who is the only person, makes the move that the last prompt asks for.
-fn answer_prompt(heard: Str) -> Text {
+fn answer_prompt(heard: Str, road: Str = "ford") -> Text {
   lines = heard.lines()
   at = lines.find_last_where(line => line.starts_with("> ")) else panic("no prompt in {heard}")
   send("ann", match lines[at].words().list() {
     [_, "Pack", ..] => "pack 6 salt"
     [_, "Declare", ..] => "declare 6 wool"
     [_, "Vote", _, _, "bag", ..] => "open {lines[at - 1].trim().cut(' ').0}"
-    else => "vote ford"
+    else => "vote {road}"
   })
 }
 
@@ -757,5 +761,94 @@ test "forgetting say doesn't start a journey, and help and look ignore extra wor
     expect send("ann", "help pack") == send("ann", "help")
     expect send("ann", "rules of salt") == send("ann", "rules")
     expect untimed(send("ann", "look at bob")) == untimed(send("ann", "look"))
+  })
+}
+
+const too_soon = "! The donkey has balked again. Read the news, then vote.\n"
+
+// Sends a line on each connection at once, and returns all that the first of them then hears.
+fn send_together(names: [Str], line: Str) -> Text {
+  tasks.map(names, name => send(name, line))[0] + tasks.map(names, name => receive(name))[0]
+}
+
+// With 6 salt each on the climb, the donkey balks at least three times.
+fn reach_first_balk() {
+  gather(four)
+  _ = send("ann", "start")
+  for line in ["pack 6 salt", "declare truth"] { _ = send_together(four, line) }
+  expect send_together(four, "vote climb").contains("THE DONKEY BALKS!")
+}
+
+test "a repeated open doesn't count at the next balk" with scenarios {
+  with_server(() => {
+    reach_first_balk()
+    for name in four[1..] {
+      expect send(name, "open di").ends_with("to open di's bag.\n")
+    }
+
+    heard = send("ann", "open bob\nopen bob")
+    expect heard.contains("\ndi's bag is opened") and heard.contains("THE DONKEY BALKS!")
+    expect heard.ends_with("  You have 120 seconds.\n{too_soon}")
+    for name in four[1..] { expect receive(name).ends_with("  You have 120 seconds.\n") }
+    expect send("ann", "look").contains("\n  ann     0      thinking")
+
+    wait(3s)
+    expect send("ann", "open cy") == "You vote to open cy's bag.\n"
+    for name in four[1..] { _ = send(name, "open bob") }
+    third = send("ann", "open cy")
+    expect third.contains("\nbob told the truth, and takes 2 coins from each of cy, di.\n")
+      or third.contains("\nbob told the truth, and takes 2 coins from each of di, cy.\n")
+    expect third.contains("THE DONKEY BALKS!") and third.ends_with(too_soon)
+    expect send("ann", "look").contains("\n  ann     0      thinking")
+  })
+}
+
+// Ann lets her time run out at the first balk. Returns 100 ms after the second begins.
+fn miss_first_balk() {
+  reach_first_balk()
+  _ = tasks.map(four[1..], name => send(name, "open di"))
+  reply = write_bytes_until("ann", "", 12s, reply => reply.bytes().contains("BALKS"))
+  expect reply.bytes().contains("Time is up for ann.")
+}
+
+test "a late open doesn't count at the next balk" with scenarios {
+  with_turns_of(10, () => {
+    miss_first_balk()
+    wait(900ms)
+    expect send("ann", "open bob\nopen di\nsay wait") == "{too_soon}{too_soon}ann says: wait\n"
+    expect receive("bob").ends_with("  You have 10 seconds.\nann says: wait\n")
+    wait(1800ms)
+    expect send("ann", "open bob") == "You vote to open bob's bag.\n"
+    expect send("ann", "open di") == "! That bag has already been opened at this fork.\n"
+  })
+}
+
+test "in a short turn, an open is too soon only in the first half" with scenarios {
+  with_turns_of(2, () => {
+    miss_first_balk()
+    wait(400ms)
+    expect send("ann", "open bob") == too_soon
+    wait(900ms)
+    expect send("ann", "open bob") == "You vote to open bob's bag.\n"
+  })
+}
+
+test "among computer traders, a hasty open doesn't end the next turn" with scenarios {
+  with_server(() => {
+    var heard = send("ann", "join ann\nhire 3\nstart")
+    for _ in 0..200 {
+      if heard.contains("bag is opened") and heard.contains("BALKS") { break }
+      heard = if heard.contains("=== The market") {
+        send("ann", "start")
+      } else {
+        answer_prompt(heard, road: "climb")
+      }
+    }
+
+    expect heard.cut_text("BALKS").1?.count(" has decided.\n") == 3
+    expect answer_prompt(heard) == too_soon
+    wait(3s)
+    expect receive("ann") == ""
+    expect answer_prompt(heard).contains("bag is opened")
   })
 }
