@@ -47,7 +47,7 @@ fn Party.leave(edit self, seat: Seat) {
 
 fn Party.wait_out_turn(edit self) {
   var tx = Tx.for_test()
-  _ = tasks.sleep(turn_time)
+  _ = tasks.sleep(@inn.turn_time)
   for caravan in @inn.overdue_caravans() { @inn.time_out(edit tx, caravan) }
 }
 
@@ -138,9 +138,11 @@ fn follow_journey(seed: u64, has_bots: Bool) {
   heading = "\n=== t0 calls for the donkey. Round the table: {party.names.join(", ")} ===\n"
   party.expect_news(edit referee, present, heading, is_new_turn: true)
 
+  var turn_age = 0s
   while referee.want is not :nothing {
     mover = present[rng.below(present.size)]
-    expect party.look(mover) == party.in_words(referee.view(mover)) + "  You have 120 seconds.\n"
+    time_line = "  You have {(turn_time - turn_age).seconds()} seconds.\n"
+    expect party.look(mover) == party.in_words(referee.view(mover)) + time_line
 
     turn = referee.turns
     var opening = ""
@@ -156,13 +158,17 @@ fn follow_journey(seed: u64, has_bots: Bool) {
         referee.time_out()
       }
       else => {
+        thought = if turn_age < 10s { 500ms * rng.below(4) } else { 0s }
+        _ = tasks.sleep(thought)
+        turn_age += thought
         move = referee.random_move(mover, edit rng)
-        order = party.order_for(move, referee.goods(mover))
-        expect party.order(mover, order) == referee.allows(move)
-        if referee.allows(move) { referee.play(mover, move) }
+        is_allowed = referee.allows(move) and not (referee.has_balked_again() and turn_age < 2s)
+        expect party.order(mover, party.order_for(move, referee.goods(mover))) == is_allowed
+        if is_allowed { referee.play(mover, move) }
       }
     }
 
+    if referee.turns != turn { turn_age = 0s }
     party.expect_news(edit referee, present, opening, is_new_turn: referee.turns != turn)
   }
 
@@ -687,4 +693,47 @@ test "a computer trader earns 2 coins for each fork at which its cover is false"
   }
 
   expect purses.has(0) and purses.has(8)
+}
+
+type Seconds = Int where 1 <= it <= 6
+type BalkEnd = last_vote | time_out | departure
+
+// Returns the advice that comes with a refusal, or "" if the order is obeyed.
+fn Party.advice_on(edit self, trader: Seat, order: Order) -> Text {
+  var tx = Tx.for_test()
+  @inn.play(edit tx, @guests[trader], order) catch failure {
+    return match failure {
+      Refusal(refusal) => refusal.advice
+      game.Refusal(refusal) => refusal.advice
+    }
+  }
+
+  ""
+}
+
+test "however one balk ends and however long turns are, no open counts in the next one's start" (
+  seconds: Seconds,
+  end: BalkEnd,
+) {
+  var party = at_first_fork(steep)
+  party.inn.turn_time = Duration.from_seconds(seconds)
+  _ = party.pass_fork("truth")
+  for trader in [ann, bob, cy] { party.enter(trader, "open di") }
+  match end {
+    :last_vote => party.enter(di, "open di")
+    :time_out => party.wait_out_turn()
+    :departure => party.leave(di)
+  }
+
+  too_soon = "The donkey has balked again. Read the news, then vote."
+  reading_time = if seconds < 4 { 500ms * seconds } else { 2s }
+  _ = tasks.sleep(reading_time - 1ms)
+  before = (party.game(), party.read(bob))
+  for name in ["ann", "bob", "di", "zed"] { expect party.advice_on(ann, :open(name)) == too_soon }
+  expect party.advice_on(ann, :vote(:ford)).starts_with("You can't do that now.")
+  expect party.game() == before.0 and party.read(bob) == ""
+
+  _ = tasks.sleep(1ms)
+  expect party.advice_on(ann, :open("bob")) == ""
+  expect party.read(bob) == "ann has decided.\n"
 }

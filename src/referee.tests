@@ -176,6 +176,8 @@ pub fn Referee.allows(self, move: Move) -> Bool {
   }
 }
 
+pub fn Referee.has_balked_again(self) -> Bool { @want is :bag_votes and not @opened.is_empty() }
+
 pub fn Referee.play(edit self, seat: Size, move: Move) {
   is_first = @players[seat].move is none
   @players[seat].move = move
