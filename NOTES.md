@@ -50,6 +50,9 @@
   river far over the ford's limit, without a balk.
 - Opening a bag shows it to everyone, settles its owner's declaration in coins, and cuts it down to
   its share of the limit.
+- At the start of a fork's later balks, every `open NAME` gets `The donkey has balked again.`, even
+  if that bag has been opened or nobody has that name. The time counts from when the turn began on
+  the server, and up to when the line is taken. Computer traders don't wait.
 - A bag is opened at most once at a fork. You may vote for your own, and pay yourself nothing.
 - Items are thrown out by their weight with water, and the cheapest first among equals. A bag is cut
   down to its share even if less would have satisfied the donkey.

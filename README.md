@@ -64,6 +64,11 @@ declared it exactly, each trader who voted to open it pays them 2 coins. If not,
 of those 2 coins. A declaration is the whole bag, so leaving something out is fined as a lie. Bags
 are opened until the load is light enough.
 
+When the donkey balks again at the same fork, `open` is refused for the first 2 seconds of the turn,
+or for its first half if turns are under 4 seconds. That keeps a repeated or late vote from counting
+at a balk that you haven't seen. The server can't know which balk you meant, so an `open` that's
+delayed by more than that still counts at the new one.
+
 A bluff that gets through pays. As the donkey crosses, you earn 2 coins if your last declaration at
 that fork was false and your bag wasn't opened there. Making no declaration earns nothing. The coins
 come from nobody, and count toward the win. `look` shows them in your own purse, but the others

@@ -219,6 +219,11 @@ pub fn Game.time_out(edit self, edit news: News) {
 
 fn Game.awaited(self) -> List<Seat> { seats_where(@traders, trader => trader.is_awaited()) }
 
+// Whether this turn is a balk, and not the first at this fork.
+pub fn Game.has_balked_again(self) -> Bool {
+  @phase is :balking(_) and @traders.any(trader => trader.is_opened)
+}
+
 pub fn Game.true_declaration(self, seat: Seat) -> Move {
   require seat < @traders.size
 

@@ -15,9 +15,12 @@ import ./story
 
 pub shared port Shared = SharedState<Inn>
 
+// When the donkey balks again, an `open` in this first part of the turn may be a leftover.
+const reading_time = 2s
+
 data Member { guest: GuestId, name: Text }
 
-data Timer { turn: Int, deadline: MonotonicTime }
+data Timer { turn: Int, start: MonotonicTime, deadline: MonotonicTime }
 
 data Journey {
   game: Game,
@@ -63,6 +66,7 @@ pub table Refusal | advice: Str {
   not_hired       | "No computer trader in this caravan has that name."
   not_started     | "The journey hasn't begun. Once there are 4 to 7 of you, type: start"
   no_such_trader  | "No trader on this journey has that name."
+  too_soon        | "The donkey has balked again. Read the news, then vote."
 }
 
 fn Caravan.size(self) -> Int { @members.size + @hired.size }
@@ -244,11 +248,20 @@ fn Journey.move_person(edit self, seat: Seat, order: Order, edit news: News) {
   @game.play(seat, @move_for(seat, order), edit news)
 }
 
+// A short turn leaves half of its time for voting.
+fn Journey.is_too_soon_to_open(self) -> Bool {
+  @game.has_balked_again()
+    and @timer is some(timer)
+    and Clock.monotonic() - timer.start < min(reading_time, (timer.deadline - timer.start) / 2)
+}
+
 pub fn Inn.play(edit self, edit tx: Tx, guest: GuestId, order: Order) {
   claim before Journey.move_person(_, _, obeyed, _) { obeyed == order }
 
   place = @place_of(guest)
   edit journey = @caravans.at_to_edit(place.caravan).journey else fail Refusal.not_started
+  if order is :open(_) and journey.is_too_soon_to_open() { fail Refusal.too_soon }
+
   var news = News()
   journey.move_person(journey.member_seat(place.name), order, edit news)
   @spread(edit tx, place.caravan, news)
@@ -341,7 +354,8 @@ fn Inn.spread(edit self, edit tx: Tx, caravan_name: Str, news: News) {
     caravan.journey = none
     @tell_caravan(edit tx, caravan_name, "> For another journey, type: start")
   } else if journey.timer?.turn != journey.game.turn {
-    journey.timer = Timer { turn: journey.game.turn, deadline: Clock.monotonic() + @turn_time }
+    start = Clock.monotonic()
+    journey.timer = Timer { turn: journey.game.turn, start, deadline: start + @turn_time }
     replies = journey.move_bots(news)  // These can't end the turn, as a person has yet to move.
     @tell_caravan(edit tx, caravan_name, story.time_left(@turn_time))
     @tell_news(edit tx, caravan_name, replies)

@@ -214,6 +214,7 @@ fn others_transcript(seed: u64, is_swapped: Bool) -> Text {
   loop {
     phase = party.game()?.phase else return transcript
     if phase is :declaring { unopened = watchers + hiders }
+    if phase is :balking(_) { _ = tasks.sleep(2s) }
     is_late = rng.below(10) == 0
 
     for seat in seats {
@@ -472,6 +473,7 @@ test "a flood of changed moves adds one line for a guest who is behind, and each
   ]
 
   for (order, answer, overheard) in turns {
+    _ = tasks.sleep(2s)
     backlog = party.fall_behind(0, 32 << 10)
     _ = party.fall_behind(1, 32 << 10)
     for _ in 0..100 { expect party.order(1, order) }
@@ -612,6 +614,7 @@ test "a lie that's opened at the first of two balks earns nothing, though it los
   var party = at_first_fork(steep)
   _ = party.pass_fork("truth", "6 pots")
   expect party.all_enter("open", ["bob"; 4])[bob].contains("THE DONKEY BALKS")
+  _ = tasks.sleep(2s)
   heard = party.all_enter("open", ["ann"; 4])
   expect heard[bob].contains("=== Fork 2") and rewards_in(heard) == [0, 0, 0, 0]
 }

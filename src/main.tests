@@ -153,6 +153,7 @@ test "soaked sponges make the donkey balk, and a vote opens a liar's bag" with s
     opening = all_send(four, "open bob")
     expect opening.contains("bob's bag is opened: 6 sponges (soaked, 30 lb).\nbob LIED")
     expect opening.contains("THE DONKEY BALKS!")
+    wait(2s)
     expect send("ann", "open bob") == "! That bag has already been opened at this fork.\n"
   })
 }

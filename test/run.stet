@@ -25,7 +25,7 @@ fn play(port: net.Port, caravan: Int, seat: Int, hired: Size = 0) -> Int {
   if hired > 0 { server.send("hire {hired}\nstart\n") }
 
   var suspect = "", scale = 0, sold_weight = 0, is_at_market = false, balks = 0, forks = 0
-  var is_bluffing = false, bluffs = 0, rewards = 0
+  var is_bluffing = false, bluffs = 0, rewards = 0, has_opened = false
   loop {
     line = server.read_line(1000).utf8_lossy()
     if line.starts_with("! ") { panic("a move was refused: {line}") }
@@ -37,6 +37,11 @@ fn play(port: net.Port, caravan: Int, seat: Int, hired: Size = 0) -> Int {
     if line.starts_with("=== The market") { is_at_market = true }
     if is_at_market and line.ends_with(" lb)") { sold_weight += pounds_in(line) }
     if line.contains("  declared ") { suspect = line.words().first() else panic("no name") }
+
+    // At a fork's later balks, a vote has to wait.
+    if line.contains("'s bag is opened") { has_opened = true }
+    if line.starts_with("=== Fork") { has_opened = false }
+    if line.starts_with("> Vote for a bag") and has_opened { _ = tasks.sleep(2s) }
 
     // The odd seats always declare 6 wool.
     if line.starts_with("Your bag: ") {
@@ -74,6 +79,22 @@ fn play(port: net.Port, caravan: Int, seat: Int, hired: Size = 0) -> Int {
   }
 
   balks
+}
+
+fn play_full_caravans(port: net.Port) {
+  balks = tasks.map_index(caravan_count * caravan_size, i => {
+    play(port, i / caravan_size, i % caravan_size)
+  })
+
+  if balks.sum() == 0 { panic("no donkey ever balked") }
+}
+
+fn play_alone(port: net.Port) {
+  balks = tasks.map_index(caravan_count * caravan_size, i => {
+    play(port, caravan_count + i, 0, hired: caravan_size - 1)
+  })
+
+  if balks.sum() == 0 { panic("no computer trader ever met a balk") }
 }
 
 const visits = 300
@@ -144,16 +165,7 @@ fn main() {
     else panic("the server didn't start")
   if Exec.stream(server, :output)?.next() is none { panic("the server didn't start") }
 
-  balks = tasks.map_index(caravan_count * caravan_size, i => {
-    play(port, i / caravan_size, i % caravan_size)
-  })
-
-  if balks.sum() == 0 { panic("no donkey ever balked") }
-  lone_balks = tasks.map_index(caravan_count * caravan_size, i => {
-    play(port, caravan_count + i, 0, hired: caravan_size - 1)
-  })
-
-  if lone_balks.sum() == 0 { panic("no computer trader ever met a balk") }
+  _ = tasks.all(() => play_full_caravans(port), () => play_alone(port))
   flood(port)
   part_in_haste(port)
 
