@@ -565,6 +565,41 @@ test "talk stops at 32 KB waiting, even for a player with lines still to be take
   })
 }
 
+// This much of what a scene's client hasn't read counts as accepted by its machine.
+const receive_buffer = 32 << 10
+
+// What a stranger does, over and over, between joining and quitting.
+type Babble = long_speech | tall_speech | hiring
+
+fn Babble.lines(self) -> Text {
+  match self {
+    :long_speech => "say {"x".repeat(490)}\n".repeat(58)
+    :tall_speech => "say {"x {"x".repeat(57)} ".repeat(8)}\n".repeat(58)
+    :hiring => "hire 5\n" + "dismiss bot1\nhire\n".repeat(25) + "dismiss bot1\n"
+  }
+}
+
+test "whatever the flood and whatever I've typed, at most 64 KB of talk waits ahead of the news" (
+  babbles: [Babble; 6],
+  typed: Clutter,
+) with scenarios {
+  with_server(() => {
+    stranger = "e".repeat(16)
+    gather(["ann"])
+    _ = exchange("ann", typed.pasted())
+    for babble in babbles {
+      expect exchange("eve", "join {stranger}\n{babble.lines()}quit\n").ends_with("\nGoodbye.\n")
+      close("eve")
+    }
+
+    expect send("bob", "join bob\nhire 2\nstart").contains("> Pack")
+    (backlog, news) = write_bytes("ann", "", 200ms).bytes().utf8_lossy().cut_text("=== bob calls")
+    expect news is some(text) and text.contains("> Pack")
+    talk = backlog.lines().filter(line => line.starts_with(stranger) or line.starts_with("> Once"))
+    expect talk.sum(line => line.size + 2) <= receive_buffer + (64 << 10)
+  })
+}
+
 const ready = "> Once everyone is here, type: start\n"
 
 test "computer traders are named in turn, and count toward the four" with scenarios {
