@@ -26,6 +26,7 @@
     the truth or for silence.
 14. Another trader's reward never costs me a coin.
 15. A line that's refused changes nothing, and tells the others nothing.
+16. No flood leaves more than 64 KB of talk waiting on the server's side between me and the news.
 
 ## Other rules
 - Seats are shuffled for each journey. The first seat drives at the first fork, and so on round.
@@ -75,15 +76,18 @@
   column, and any other code point as two. Each row takes as many whole words as fit. A word that's
   too long for a row of its own starts a new row, and is split between code points wherever a row is
   full. The rows of one speech arrive together, and count as one line toward the pace.
-- While 32 KB or more is waiting to be sent to a player, they miss other people's speech and changed
+- At most 28 KB is on its way to a player at a time, meaning sent but not yet accepted by their
+  machine. The rest waits in their outbox, and leaves in pieces of 4 KB. The 28 KB doesn't apply
+  once they've hung up, or in a shutdown.
+- While 32 KB or more is waiting in a player's outbox, they miss other people's speech and changed
   declarations. Between journeys, they miss the notices of others joining, leaving, hiring and
   dismissing, and of a seat given up to someone else. A speech is sent whole or not at all. In place
   of the first thing left out, they get `Some talk was skipped, because you fell behind.`, which
   isn't repeated while it's still waiting to be sent.
-- What's waiting is whatever the connection's buffers haven't taken yet, in pieces of 4 KB.
+- A player who is behind can still type. Their lines are held back while 48 KB or more is waiting.
 - A journey's news, a departure during a journey and the answer to a player's own command are never
   left out. If those bring what's waiting past 64 KB, the connection is closed.
-- A connection is closed after an hour of silence, or once its socket has been full for an hour.
+- A connection is closed after an hour of silence, or once it has had no room for more for an hour.
 
 ### Computer traders
 - Between journeys, any member may hire 1 to 6, or dismiss one, whoever hired it. A hire that would

@@ -32,9 +32,14 @@ Speech comes in rows that each begin with the speaker's name, as in `bob says: `
 pass for the server's word. The server can't know a terminal's width, so this protects terminals of
 80 columns or more. If your own half-typed line is on the screen, it takes up some of those columns.
 
-If you fall 32 KB behind, you miss others' talk until you catch up, and are told so. Talk includes
-changed declarations, and who comes, goes or is hired between journeys. A journey's news and your
-own answers are never left out, but if they put you over 64 KB behind, you're cut off.
+If you fall about 60 KB behind, you miss others' talk until you catch up, and are told so. Talk
+includes changed declarations, and who comes, goes or is hired between journeys. So at most 64 KB of
+talk waits for you on the server's side, counting all that your own machine hasn't yet accepted. The
+server can't limit what your machine has accepted and holds unread. It also relies on its own system
+to say what's been accepted, as Linux and macOS do, but Windows doesn't.
+
+A journey's news and your own answers are never left out, but if they put you about 92 KB behind,
+you're cut off.
 
 There are no passwords, and anyone who knows a caravan's name can join it. The server never lists
 caravans, so to keep strangers out, choose a name that's hard to guess, of up to 16 letters or
@@ -133,7 +138,7 @@ bag or vote that you typed, and that you're sent your own events, in the right w
 - **Rows.** Each row that a speech is broken into begins with the speaker's name and `says:`, and is
   at most 79 columns, counting one for an ASCII character and two for any other. That speech can't
   hold control characters, which could start a false row, is only tested.
-- **Falling behind.** Others' talk never cuts you off. If under 32 KB is waiting to be sent to you,
+- **Falling behind.** Others' talk never cuts you off. If under 32 KB is waiting in your outbox,
   it's added whole, at the end. Otherwise you miss all of it, and get the line about skipped talk,
   unless one is still waiting. Anything else is added whole, unless it would take you past 64 KB,
   which marks you as cut off. That you then lose your seat isn't proved, and REVIEWS.md has a case
@@ -158,6 +163,8 @@ bag or vote that you typed, and that you're sent your own events, in the right w
 - That the rows hold the whole speech, are filled as NOTES.md says, and are what listeners are sent.
 - Which lines count as talk, and that a player who stops reading in a flood keeps their seat and
   gets all the news, while one who keeps up hears everything.
+- That at most 28 KB is on its way from an outbox to your machine, and so that at most 64 KB of talk
+  waits for you in all.
 - Which items are thrown out.
 - That no news is left out, such as a new weight, and the details that aren't listed above, such as
   who is said to have paid, or which road a crossing describes. Random games check all that each

@@ -3,8 +3,9 @@
 import shared_state { Table, Tx, Visitor }
 import tasks
 
-const max_outbox_size = 64 << 10    // A guest who falls further behind than this is disconnected.
-const max_size_for_talk = 32 << 10  // One who is this far behind misses the others' talk.
+const max_outbox_size = 64 << 10     // A guest who falls further behind than this is disconnected.
+const max_size_for_lines = 48 << 10  // One who is this far behind has their own lines held back.
+const max_size_for_talk = 32 << 10   // One who is this far behind misses the others' talk.
 const skip_notice = "Some talk was skipped, because you fell behind.\r\n"
 const cut_off_notice = "You fell too far behind. Goodbye.\r\n"
 const line_added = tasks.Notify.new()
@@ -12,7 +13,7 @@ const line_added = tasks.Notify.new()
 // One connection, for as long as it's open.
 pub type GuestId = Int
 
-// Bytes stay here until the connection has taken them, so that all that's waiting is counted.
+// Bytes stay here until the connection has taken them. `talk` limits how many it takes.
 pub type Outbox {
   pub readonly unsent: List<u8> = [],
   pub readonly is_last: Bool = false,  // The connection ends once `unsent` is sent.
@@ -61,6 +62,10 @@ fn Outbox.add_talk(edit self, lines: [u8]) {
     @unsent.extend(skip_notice)
     @notice_end = @unsent.size
   }
+}
+
+pub fn Outbox.has_room_for_answer(self) -> Bool {
+  not @is_last and @unsent.size < max_size_for_lines
 }
 
 fn Outbox.mark_sent(edit self, size: Size) {

@@ -559,8 +559,8 @@ test "talk stops at 32 KB waiting, even for a player with lines still to be take
     _ = exchange("ann", each("", "lo", "\n".repeat(200)))
     flood("oasis", visits: 8)
 
-    // A scene's socket holds 64 KB. The last speech may begin just under the limit.
-    in_outbox = write_bytes("ann", "", 200ms).bytes().size - (64 << 10)
+    // Another 28 KB is in transit. The last speech may begin just under the limit.
+    in_outbox = write_bytes("ann", "", 200ms).bytes().size - receive_buffer - (28 << 10)
     expect 31 << 10 <= in_outbox < 33 << 10
   })
 }

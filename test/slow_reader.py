@@ -1,6 +1,5 @@
 #!/usr/bin/env python3
-# A slow reader in a flood, against the built server. This is in Python so as to give her a small
-# receive buffer.
+# Slow readers, against the built server. It's in Python so as to give them small receive buffers.
 import os
 import socket
 import subprocess
@@ -63,11 +62,43 @@ def a_fast_reader_hears_a_whole_paste():
     assert cy.read_through("di says: done").count(b"x") == 58 * 490
 
 
+def a_player_who_is_behind_is_heard_and_survives_their_own_answers():
+    hal = Player("hal", "well", receive_buffer=4 * KB)
+    flood("well")
+    ida = Player("ida", "well")
+    hal.send("say wait for me\n")
+    ida.read_through("hal says: wait for me")
+    hal.send("rules\n" * 55 + "say done\n")
+    time.sleep(0.5)
+    assert hal.read_through("hal says: done").count(b"the richest trader wins.") == 55
+
+
+def a_slow_reader_who_has_finished_typing_gets_every_answer():
+    fay = Player("fay", "mesa", receive_buffer=2 * KB)
+    fay.send("rules\n" * 58)
+    fay.socket.shutdown(socket.SHUT_WR)
+    time.sleep(0.5)
+    for _ in range(58):
+        fay.read_through("the richest trader wins.")
+
+
+def a_shutdown_says_goodbye_to_a_player_who_is_behind(server):
+    gil = Player("gil", "wadi", receive_buffer=4 * KB)
+    flood("wadi")
+    server.terminate()
+    time.sleep(0.5)
+    assert SKIPPED in gil.read_through("The server is shutting down. Goodbye.")
+    assert server.wait(10) == 0
+
+
 command = [os.environ["PROGRAM"], "--listen", f"127.0.0.1:{PORT}", "--turn-seconds", "15"]
 with subprocess.Popen(command, stdout=subprocess.PIPE) as server:
     try:
         assert server.stdout.readline(), "the server didn't start"
         a_slow_reader_packs_in_time()
         a_fast_reader_hears_a_whole_paste()
+        a_player_who_is_behind_is_heard_and_survives_their_own_answers()
+        a_slow_reader_who_has_finished_typing_gets_every_answer()
+        a_shutdown_says_goodbye_to_a_player_who_is_behind(server)
     finally:
         server.kill()
