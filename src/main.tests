@@ -888,3 +888,50 @@ test "among computer traders, a hasty open doesn't end the next turn" with scena
     expect answer_prompt(heard).contains("bag is opened")
   })
 }
+
+const cut_off = "You fell too far behind. Goodbye.\n"
+
+// Bob starts journeys in which no person moves, until he hears these. Returns all that he heard.
+fn travel_until(departures: [Text]) -> Text {
+  var heard = ""
+  for _ in 0..6 {
+    reply = write_bytes_until("bob", "start\n", 2m, reply => {
+      reply.bytes().ends_with("> For another journey, type: start\r\n")
+    })
+
+    heard += reply.bytes().utf8_lossy().replace("\r\n", "\n")
+    if departures.all(line => heard.contains(line)) { break }
+  }
+
+  heard
+}
+
+test "a player who is cut off leaves, and her name is free before she reads again" with scenarios {
+  with_turns_of(1, () => {
+    gather(["ann"])
+    flood("well", visits: 4)
+    _ = send("bob", "join bob\nhire 5")
+    rest = travel_until(["\nann has left.\n"]).cut_text("\nann has left.\n").1
+    expect rest is some(news) and not news.contains("Time is up for ann")
+
+    expect send("other", "join ann").contains("Here: bob, ann. Hired: ")
+    expect receive("ann").ends_with(cut_off)
+    close("ann")
+    expect send("other", "look").starts_with("Here: bob, ann. Hired: ")
+  })
+}
+
+// The blank lines hold back the rest for 5 seconds, by when its sender has stopped reading.
+fn type_for_later(connection: Str, lines: Str) { _ = send(connection, "\n".repeat(85) + lines) }
+
+test "a player who quits while she's behind leaves at once" with scenarios {
+  with_server(() => {
+    gather(["ann"])
+    type_for_later("ann", "quit")
+    flood("well", visits: 4)
+    gather(["bob"])
+    wait(6s)
+    expect receive("bob") == "ann has left.\n"
+    expect receive("ann").ends_with("{skipped}Goodbye.\n")
+  })
+}
