@@ -935,3 +935,36 @@ test "a player who quits while she's behind leaves at once" with scenarios {
     expect receive("ann").ends_with("{skipped}Goodbye.\n")
   })
 }
+
+type Pages = Int where 0 <= it <= 12
+type Hires = Int where 1 <= it <= 4
+
+// The rules that each asks for, and the size of the caravan, decide which line is one too many.
+test "whoever is cut off, by whichever line, leaves in that turn and plays no further part" (
+  pages: [Pages; 2],
+  hired: Hires,
+) with scenarios {
+  with_turns_of(1, () => {
+    sleepers = ["ann", "cy"]
+    gather(sleepers)
+    for at, name in sleepers { type_for_later(name, "rules\n".repeat(pages[at])) }
+    flood("well", visits: 4)
+    wait(10s)
+    _ = send("bob", "join bob\nhire {hired}")
+    heard = travel_until(sleepers.map(name => "\n{name} has left.\n"))
+
+    for name in sleepers {
+      (before, after) = heard.cut_text("\n{name} has left.\n")
+      for line in (after else panic("{name} never left")).lines() {
+        if ["Time is up", "The winner", "Sharing", "=== bob"].any(it => line.starts_with(it)) {
+          expect not line.contains(" {name}")
+        }
+      }
+
+      // At most the time-out that cut them off has passed without their hearing of it.
+      last_heard = receive(name)
+      expect last_heard.ends_with(cut_off)
+      expect before.count("Time is up") <= last_heard.count("Time is up") + 1
+    }
+  })
+}
