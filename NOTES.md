@@ -27,6 +27,7 @@
 14. Another trader's reward never costs me a coin.
 15. A line that's refused changes nothing, and tells the others nothing.
 16. No flood leaves more than 64 KB of talk waiting on the server's side between me and the news.
+17. Once I've been cut off, I hold no seat, delay no turn and win no journey.
 
 ## Other rules
 - Seats are shuffled for each journey. The first seat drives at the first fork, and so on round.
@@ -86,7 +87,11 @@
   isn't repeated while it's still waiting to be sent.
 - A player who is behind can still type. Their lines are held back while 48 KB or more is waiting.
 - A journey's news, a departure during a journey and the answer to a player's own command are never
-  left out. If those bring what's waiting past 64 KB, the connection is closed.
+  left out. If those bring what's waiting past 64 KB, the player is cut off, once they've been given
+  the rest of the news of that move, departure or time-out. So a player whom the market's own news
+  cuts off has already won or lost, and is sent the result.
+- A player who quits or is cut off leaves at once. Their connection takes no more commands, and
+  closes once what was waiting has been sent.
 - A connection is closed after an hour of silence, or once it has had no room for more for an hour.
 
 ### Computer traders

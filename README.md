@@ -39,7 +39,7 @@ server can't limit what your machine has accepted and holds unread. It also reli
 to say what's been accepted, as Linux and macOS do, but Windows doesn't.
 
 A journey's news and your own answers are never left out, but if they put you about 92 KB behind,
-you're cut off.
+you're cut off. You then leave at once, as if you had hung up, whether or not you read again.
 
 There are no passwords, and anyone who knows a caravan's name can join it. The server never lists
 caravans, so to keep strangers out, choose a name that's hard to guess, of up to 16 letters or
@@ -140,9 +140,11 @@ bag or vote that you typed, and that you're sent your own events, in the right w
   hold control characters, which could start a false row, is only tested.
 - **Falling behind.** Others' talk never cuts you off. If under 32 KB is waiting in your outbox,
   it's added whole, at the end. Otherwise you miss all of it, and get the line about skipped talk,
-  unless one is still waiting. Anything else is added whole, unless it would take you past 64 KB,
-  which marks you as cut off. That you then lose your seat isn't proved, and REVIEWS.md has a case
-  in which you keep it.
+  unless one is still waiting. Anything else is added whole, and marks you to be cut off exactly
+  when it takes your outbox past 64 KB. Nobody is still marked when a change ends.
+- **Leaving.** The step that ends your outbox, when you quit or are cut off, also takes your place
+  in the caravan. That your name is then free, and that the game is told that you left, is only
+  tested.
 - **Changed moves.** If you change a move, the others are told only if it's a declaration. Your
   first move of a turn is never reported as a change.
 

@@ -1,5 +1,6 @@
 // The state that all connections share: who is in which caravan, and what each has yet to hear.
 // A change runs on a draft, so one that fails or panics leaves everything as it was.
+import clock
 import random
 import shared_state { SharedState, Table, Tx, Visitor }
 import ./bag
@@ -52,6 +53,17 @@ fn Inn.visit_tables(edit self, edit visitor: Visitor) {
 
 pub fn new(turn_time: Duration) -> SharedState<Inn> {
   shared_state.new(Inn { turn_time }, Inn.visit_tables)
+}
+
+// Every change to the inn goes through here, so nobody who is too far behind outlasts one.
+pub fn change<R: Owned, E>(
+  f: pure fn(edit Inn, edit Tx) -> R fails E allowing clock.Rerunnable,
+) -> R fails E {
+  shared_state.change(Shared, (inn, tx) => {
+    outcome = f(edit inn, edit tx)
+    inn.cut_off_the_overfull(edit tx)
+    outcome
+  })
 }
 
 pub table Refusal | advice: Str {
@@ -135,6 +147,7 @@ fn Caravan.admit(edit self, take member: Member) -> Text? {
 }
 
 pub fn Inn.join(edit self, edit tx: Tx, guest: GuestId, caravan_name: Str, name: Str) {
+  if @mail.outbox_of(guest).is_last { return }  // They were cut off as this line arrived.
   if @places.has(guest) { fail Refusal.already_joined }
   edit caravan = @caravans.get_or_insert(caravan_name, Caravan {})
   displaced = caravan.admit(Member { guest, name })
@@ -365,6 +378,29 @@ fn Inn.spread(edit self, edit tx: Tx, caravan_name: Str, news: News) {
 // Forgets a guest whose connection has ended.
 pub fn Inn.leave(edit self, edit tx: Tx, guest: GuestId) {
   @mail.remove_guest(guest)
+  @unseat(edit tx, guest)
+}
+
+// The guest leaves now. Their connection may last much longer, as it waits for them to read.
+pub fn Inn.see_off(edit self, edit tx: Tx, guest: GuestId, farewell: Str) {
+  claim after Mail.dismiss(_, _, dismissed, _) returned _ { Inn.unseat(guest: dismissed) called }
+  claim not @places.has(guest)
+
+  @mail.dismiss(edit tx, guest, farewell)
+  @unseat(edit tx, guest)
+}
+
+// This waits for the end of a change, so that nobody can win a journey whose end they won't hear.
+// One departure's news may take another guest over the limit.
+fn Inn.cut_off_the_overfull(edit self, edit tx: Tx) {
+  claim @mail.overfull.is_empty()
+
+  while @mail.overfull.first() is some(guest) {
+    @see_off(edit tx, guest, "You fell too far behind. Goodbye.")
+  }
+}
+
+fn Inn.unseat(edit self, edit tx: Tx, guest: GuestId) {
   place = copy (@places.get(guest) else return)
   @places.remove(guest)
 

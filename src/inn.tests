@@ -740,3 +740,56 @@ test "however one balk ends and however long turns are, no open counts in the ne
   expect party.advice_on(ann, :open("bob")) == ""
   expect party.read(bob) == "ann has decided.\n"
 }
+
+const cut_off = "You fell too far behind. Goodbye.\n"
+
+// This is how `change` ends.
+fn Party.finish_change(edit self) {
+  var tx = Tx.for_test()
+  @inn.cut_off_the_overfull(edit tx)
+}
+
+test "a guest who doesn't read is cut off, and the outbox stops growing" {
+  var party = gather(["ann"]), tx = Tx.for_test()
+  line = "x".repeat(1000)
+  for _ in 0..100 {
+    party.inn.mail.tell(edit tx, party.guests[ann], line)
+    party.finish_change()
+  }
+
+  expect party.inn.mail.outbox_of(party.guests[ann]).is_last
+  expect party.read(ann) == "{line}\n".repeat(66) + cut_off
+}
+
+test "one departure can cut off the next guest, and neither can take a seat again" {
+  var party = four_on_the_road(), tx = Tx.for_test()
+  _ = party.fall_behind(ann, 64 << 10)
+  _ = party.fall_behind(bob, (64 << 10) - "di has decided.\r\n".size)
+  party.enter(di, "pack 6 wool")
+  party.finish_change()
+  expect party.read(cy) == "di has decided.\nann has left.\nbob has left.\n"
+  expect party.read(bob).ends_with("\ndi has decided.\nann has left.\n{cut_off}")
+
+  party.inn.join(edit tx, party.guests[ann], "oasis", "ann")
+  expect not party.inn.caravans.has("oasis")
+  party.enter(cy, "pack 6 wool")
+  expect party.game()?.phase == :declaring
+}
+
+test "a trader who is cut off in the last turn wins only if they're sent the market first" {
+  var party = at_first_fork()
+  for _ in 0..3 { _ = party.pass_fork("truth") }
+  _ = party.all_enter("declare", ["truth"; 4])
+  voters = [ann, bob, cy, di]
+  last_straw = each(0..4)
+  for at, trader in voters {
+    if at == last_straw { _ = party.fall_behind(ann, 64 << 10) }
+    party.enter(trader, "vote climb")
+    party.finish_change()
+  }
+
+  win = "\nThe winner: ann.\n"
+  (anns, bobs) = (party.read(ann), party.read(bob))
+  expect anns.ends_with(cut_off) and bobs.contains("=== The market")
+  for heard in [anns, bobs] { expect heard.contains(win) == (last_straw == 3) }
+}

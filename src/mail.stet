@@ -7,7 +7,6 @@ const max_outbox_size = 64 << 10     // A guest who falls further behind than th
 const max_size_for_lines = 48 << 10  // One who is this far behind has their own lines held back.
 const max_size_for_talk = 32 << 10   // One who is this far behind misses the others' talk.
 const skip_notice = "Some talk was skipped, because you fell behind.\r\n"
-const cut_off_notice = "You fell too far behind. Goodbye.\r\n"
 const line_added = tasks.Notify.new()
 
 // One connection, for as long as it's open.
@@ -28,15 +27,16 @@ pub type Outbox {
 // `text` is one or more lines, without a final line ending.
 fn on_the_wire(text: Str) -> Text { "{text.replace("\n", "\r\n")}\r\n" }
 
-fn Outbox.add(edit self, lines: [u8]) {
-  // Nothing is left out, unless it would take what's waiting past 64 KB.
-  claim @is_last == (old @is_last or old @unsent.size + lines.size > 65_536)
-  claim if not @is_last { @unsent == old @unsent + lines }
-  claim @unsent.starts_with(old @unsent) and @notice_end == old @notice_end
+// Returns whether the guest now has to be cut off.
+fn Outbox.add(edit self, lines: [u8]) -> ignorable Bool {
+  // Nothing is left out, but a guest is cut off for it if it takes what's waiting past 64 KB.
+  claim result == (not @is_last and old @unsent.size + lines.size > 65_536)
+  claim if not @is_last { @unsent == old @unsent + lines } else { self == old self }
+  claim @is_last == old @is_last and @notice_end == old @notice_end
 
-  if @is_last { return }
-  @is_last = @unsent.size + lines.size > max_outbox_size
-  @unsent.extend(if @is_last { cut_off_notice.bytes } else { lines })
+  if @is_last { return false }
+  @unsent.extend(lines)
+  @unsent.size > max_outbox_size
 }
 
 fn Outbox.add_talk(edit self, lines: [u8]) {
@@ -77,7 +77,11 @@ fn Outbox.mark_sent(edit self, size: Size) {
   @notice_end = max(@notice_end - size, 0)
 }
 
-pub type Mail { outboxes: Table<GuestId, Outbox> = Table(), next_guest: GuestId = 0 }
+pub type Mail {
+  outboxes: Table<GuestId, Outbox> = Table(),
+  next_guest: GuestId = 0,
+  pub readonly overfull: List<GuestId> = [],  // those who are to be cut off as this change ends
+}
 
 pub fn Mail.new() -> Mail { Mail {} }
 
@@ -97,12 +101,14 @@ pub fn Mail.remove_guest(edit self, guest: GuestId) { @outboxes.remove(guest) }
 
 // For what a guest mustn't miss: a journey's news, or the answer to their own command.
 pub fn Mail.tell(edit self, edit tx: Tx, guest: GuestId, text: Str) {
-  @outboxes.at_to_edit(guest).add(on_the_wire(text))
+  if @outboxes.at_to_edit(guest).add(on_the_wire(text)) { @overfull.push_unique(guest) }
   tx.wake_all(notify_for(guest))
 }
 
 // For what others can cause as often as they like. A guest who has fallen behind goes without.
 pub fn Mail.tell_talk(edit self, edit tx: Tx, guest: GuestId, text: Str) {
+  claim @overfull == old @overfull
+
   @outboxes.at_to_edit(guest).add_talk(on_the_wire(text))
   tx.wake_all(notify_for(guest))
 }
@@ -111,22 +117,13 @@ pub fn Mail.tell_talk(edit self, edit tx: Tx, guest: GuestId, text: Str) {
 pub fn Mail.dismiss(edit self, edit tx: Tx, guest: GuestId, text: Str) {
   @tell(edit tx, guest, text)
   @outboxes.at_to_edit(guest).is_last = true
+  @overfull.retain(other => other != guest)
 }
 
 pub fn Mail.outbox_of(self, guest: GuestId) -> read Outbox { @outboxes.at(guest) }
 
 pub fn Mail.mark_sent(edit self, guest: GuestId, size: Size) {
   @outboxes.at_to_edit(guest).mark_sent(size)
-}
-
-test "a guest who doesn't read is cut off, and the outbox stops growing" {
-  var mail = Mail(), tx = Tx.for_test()
-  guest = mail.add_guest()
-  for _ in 0..100 { mail.tell(edit tx, guest, "x".repeat(1000)) }
-  outbox = mail.outbox_of(guest)
-  expect outbox.is_last
-  expect outbox.unsent.utf8_lossy().lines().size == 66
-  expect outbox.unsent.ends_with("x\r\nYou fell too far behind. Goodbye.\r\n")
 }
 
 test "the skip notice isn't repeated until the last of it has been sent" {

@@ -2,12 +2,14 @@
 
 import cli
 import net
+import shared_state
 import tasks
 import server/listener
 import ./bot
 import ./donkey
 import ./game
 import ./inn { Shared }
+import ./mail
 import ./news
 import ./talk
 import ./timer
@@ -26,6 +28,10 @@ claim never uses news.News.heard_by except [inn.Inn.tell_news, inn.Journey.move_
 // No move, and nothing that a computer trader learns, gets round the claims on these two.
 claim never uses game.Game.play except [inn.Journey.move_person, inn.Journey.move_bots]
 claim never uses bot.Bot.hear except [inn.Journey.move_bots]
+
+// No change leaves a guest over the limit, and none tells them goodbye but leaves them seated.
+claim never uses shared_state.change except [inn.change]
+claim never uses mail.Mail.dismiss except [inn.Inn.see_off]
 
 // A turn has to be well under the hour after which a silent connection is closed.
 type TurnSeconds = Int where 1 <= it <= 1200

@@ -37,13 +37,9 @@ pub const options: listener.Options = listener.Options {
 // However the connection ends, even in a panic, its Guest is dropped and gives up its place.
 unique type Guest { id: GuestId } cleanup leave(id)
 
-fn leave(guest: GuestId) {
-  shared_state.change(Shared, (inn, tx) => inn.leave(edit tx, guest))
-}
+fn leave(guest: GuestId) { inn.change((inn, tx) => inn.leave(edit tx, guest)) }
 
-fn tell(guest: GuestId, text: Str) {
-  shared_state.change(Shared, (inn, tx) => inn.mail.tell(edit tx, guest, text))
-}
+fn tell(guest: GuestId, text: Str) { inn.change((inn, tx) => inn.mail.tell(edit tx, guest, text)) }
 
 // How far a connection has got with reading its guest's lines, and with sending their outbox.
 type Session {
@@ -55,7 +51,7 @@ type Session {
 }
 
 pub fn handle_connection(edit connection: listener.Connection) {
-  guest = Guest { id: shared_state.change(Shared, (inn, _) => inn.mail.add_guest()) }
+  guest = Guest { id: inn.change((inn, _) => inn.mail.add_guest()) }
   tell(guest.id, help.welcome)
   now = Clock.monotonic()
   var session = Session { allowance: Bucket.full(pace, now), last_sent: now }
@@ -98,7 +94,7 @@ fn Session.deliver(edit self, edit connection: listener.Connection, guest: Guest
     connection.send(piece)
     @sent_size += piece.size
     @last_sent = Clock.monotonic()
-    shared_state.change(Shared, (inn, _) => inn.mail.mark_sent(guest, piece.size))
+    inn.change((inn, _) => inn.mail.mark_sent(guest, piece.size))
 
     // A machine is slow to acknowledge one large write, and so would seem to have fallen behind.
     if @held_back(connection.socket) > 2 * piece_size { connection.flush() }
@@ -172,7 +168,7 @@ fn Session.pause(self, edit connection: listener.Connection, guest: GuestId, del
 fn obey(guest: GuestId, line: [u8]) {
   {
     parsed = command.parse(line) else return
-    shared_state.change(Shared, (inn, tx) => run(edit inn, edit tx, guest, parsed))
+    inn.change((inn, tx) => run(edit inn, edit tx, guest, parsed))
   } catch failure {
     advice = match failure {
       Mistake(mistake) => mistake.advice
@@ -197,7 +193,7 @@ fn run(edit inn: Inn, edit tx: Tx, guest: GuestId, command: Command) {
     :dismiss(name) => inn.dismiss(edit tx, guest, name)
     :start => inn.start(edit tx, guest, fresh_seed(), bot_seed: fresh_seed())
     :play(order) => inn.play(edit tx, guest, order)
-    :quit => inn.mail.dismiss(edit tx, guest, "Goodbye.")
+    :quit => inn.see_off(edit tx, guest, "Goodbye.")
   }
 }
 
