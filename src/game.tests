@@ -208,3 +208,10 @@ test "a reward shows in my own purse, and nobody else can tell it from the truth
 
   expect seen[0] == seen[1]
 }
+
+test "a look doesn't crash, however large my purse and rewards" {
+  var game = unpacked([easy])
+  game.traders[0].purse = Int.max_value()
+  game.traders[0].rewards = 2
+  expect game.view(0).any(event => event is :standings(rows) and rows[0].purse > Int.max_value())
+}
