@@ -233,7 +233,7 @@ pub fn Game.true_declaration(self, seat: Seat) -> Move {
 // Everything that this trader may know of the game as it stands.
 pub fn Game.view(self, seat: Seat) -> List<Event> {
   require seat < @traders.size
-  claim never panics except [add_to_tally]
+  claim never panics
   claim every event in result { is_accurate(self, event) }
   claim every event in result { is_public(self, event) or is_own(self, seat, event) }
   claim @phase is :packing or result.any(event => event is :weighed(_))
