@@ -183,11 +183,11 @@ bag or vote that you typed, and that you're sent your own events, in the right w
 - The rest of the wording, parsing, joining, leaving and players who act at once.
 - The pace at which lines are taken, and that a long paste doesn't keep a player from the news.
 
-**Checked at run time:** A move, a departure, a time-out or a look is proved not to crash the game,
-given seats that exist and purses and turns that fit in 64 bits. Those two conditions are checked as
-it runs, and so are the indexes and sums outside the game. A failure there undoes that one change,
-closes the connection that asked for it, and leaves the server running. If the change was a
-departure, that player's place would stay taken.
+**Checked at run time:** A look is proved never to crash the game, for a seat that exists. So are a
+move, a departure and a time-out, so long as purses and turns also fit in 64 bits. Those two
+conditions are checked as it runs, and so are the indexes and sums outside the game. A failure there
+undoes that one change, closes the connection that asked for it, and leaves the server running. If
+the change was a departure, that player's place would stay taken.
 
 ## The code
 

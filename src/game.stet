@@ -31,8 +31,6 @@ data Trader {
 
 fn Trader.is_awaited(self) -> Bool { @move is none and not @has_left }
 
-fn Trader.full_purse(self) -> Int { add_to_tally(@purse, @rewards) }
-
 fn Trader.standing(self) -> Standing {
   Standing { purse: @purse, declared: @declared, is_awaited: @is_awaited(), has_left: @has_left }
 }
@@ -246,7 +244,7 @@ pub fn Game.view(self, seat: Seat) -> List<Event> {
   }
 
   var standings = @traders.map(trader => trader.standing())
-  standings[seat].purse = @traders[seat].full_purse()
+  standings[seat].purse = i128(@traders[seat].purse) + @traders[seat].rewards
   events.push(:standings(standings))
   if @traders[seat].move is some(move) { events.push(:noted(move)) }
   match @phase {
@@ -509,7 +507,7 @@ fn Game.sell(edit self, edit news: News) {
     // This makes the proof of the announcement much quicker.
     invariant sales.size == seat and every at, sale in sales { is_fair_sale(self, at, sale) }
 
-    purse = @traders[seat].full_purse()
+    purse = add_to_tally(@traders[seat].purse, @traders[seat].rewards)
     sales.push(Sale { seat, bag, purse, total: add_to_tally(purse, bag.value()) })
   }
 

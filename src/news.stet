@@ -22,8 +22,9 @@ pub data Opening {
 // A trader's result. `purse` is what they had gained or lost on the road, with their rewards.
 pub data Sale { seat: Seat, bag: Bag, purse: Int, total: Int }
 
-// What everyone may know of a trader. Only your own purse includes the rewards for bluffs.
-pub data Standing { purse: Int, declared: Goods?, is_awaited: Bool, has_left: Bool }
+// What everyone may know of a trader. Only your own purse includes the rewards for bluffs, and
+// it's wide enough that adding them can't crash a look.
+pub data Standing { purse: i128, declared: Goods?, is_awaited: Bool, has_left: Bool }
 
 pub type Event =
   | asked_to_pack
