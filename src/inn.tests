@@ -483,6 +483,22 @@ test "a flood of changed moves adds one line for a guest who is behind, and each
   }
 }
 
+test "a thousand changed declarations add one line for a guest who is behind, in any seat" {
+  (speaker, listener) = (each(0..4), each(0..4))
+  if speaker == listener { return }
+
+  var rng = random.new(1)
+  var party = set_out([Goods {}; 4], road.draw_route(edit rng), 1)
+  for seat in 0..4 { expect party.order(seat, :pack(Goods { wool: 6 })) }
+  expect party.order(speaker, :declare_truth)
+  backlog = party.fall_behind(listener, 32 << 10)
+  for count in 0..1000 {
+    expect party.order(speaker, :declare(Goods { pots: count % 7 }))
+  }
+
+  expect party.read(listener) == backlog + skipped
+}
+
 test "hiring, dismissing and giving up a seat add just one line for a guest who is behind" {
   var party = gather(["ann", "bob"]), tx = Tx.for_test()
   backlog = party.fall_behind(0, 32 << 10)
