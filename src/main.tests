@@ -968,3 +968,32 @@ test "whoever is cut off, by whichever line, leaves in that turn and plays no fu
     }
   })
 }
+
+// The moves that take four from gathering to a fork's second balk.
+const script: [Str] = ["start", "pack 6 salt", "declare truth", "vote climb", "open di"]
+
+test "at any point in a journey, a refused line changes nothing and tells the others nothing"
+    with scenarios {
+  with_server(() => {
+    gather(four)
+    for line in script[..each(0..=script.size)] { _ = send_together(four, line) }
+    before = tasks.map(four, name => untimed(send(name, "look")))
+    lines = [
+      "open zed",
+      "quit now",
+      "start now",
+      "join bob",
+      "hire 6",
+      "dismiss bob",
+      "pack 5 salt",
+      "declare 7 salt",
+      "vote home",
+      "say \u{8}",
+      "dance",
+    ]
+    replies = send("ann", lines.join("\n")).lines()
+    expect replies.size == lines.size and replies.all(reply => reply.starts_with("! "))
+    for name in four[1..] { expect receive(name) == "" }
+    expect tasks.map(four, name => untimed(send(name, "look"))) == before
+  })
+}
