@@ -101,6 +101,8 @@ pub fn Mail.remove_guest(edit self, guest: GuestId) { @outboxes.remove(guest) }
 
 // For what a guest mustn't miss: a journey's news, or the answer to their own command.
 pub fn Mail.tell(edit self, edit tx: Tx, guest: GuestId, text: Str) {
+  claim if Outbox.add returned true { @overfull.has(guest) } else { @overfull == old @overfull }
+
   if @outboxes.at_to_edit(guest).add(on_the_wire(text)) { @overfull.push_unique(guest) }
   tx.wake_all(notify_for(guest))
 }
