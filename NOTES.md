@@ -1,9 +1,7 @@
 # Notes
 
 ## Open questions about the spec
-- Should the others see a bluff's reward before the market? `look` lists every purse, so one that
-  didn't grow would show that its owner's declaration was their very bag, against rule 4. For now,
-  only its owner sees a reward until the market.
+None.
 
 ## Rules that must always hold
 1. The weight that I hear is exactly the cargo plus the water in it.
@@ -85,9 +83,10 @@
   dismissing, and of a seat given up to someone else. A speech is sent whole or not at all. In place
   of the first thing left out, they get `Some talk was skipped, because you fell behind.`, which
   isn't repeated while it's still waiting to be sent.
-- A player who is behind can still type. Their lines are held back while 48 KB or more is waiting.
+- A player who is behind can still type. Their lines are held back while their outbox holds 48 KB or
+  more.
 - A journey's news, a departure during a journey and the answer to a player's own command are never
-  left out. If those bring what's waiting past 64 KB, the player is cut off, once they've been given
+  left out. If those bring the outbox past 64 KB, the player is cut off, once they've been given
   the rest of the news of that move, departure or time-out. So a player whom the market's own news
   cuts off has already won or lost, and is sent the result.
 - A player who quits or is cut off leaves at once. Their connection takes no more commands, and

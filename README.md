@@ -130,9 +130,10 @@ bag or vote that you typed, and that you're sent your own events, in the right w
   reward otherwise, lose one, or pay for another's. The purse that `look` reports as yours includes
   your rewards, and so does the market's. A crossing tells a trader of a reward only if they earned
   it. That it always tells them, straight after the scale, is only tested.
-- **The end.** Four forks take at most 25 turns with four traders, or 37 with seven. A move is
-  accepted exactly when it's of the kind that's wanted, with six items in a pack and no vote for an
-  opened bag. A turn ends when everyone has moved or left, or when the game is told that time is up.
+- **The end.** Four forks take at most 25 turns with four traders, or 37 with seven. The game
+  accepts a move exactly when it's of the kind that's wanted, with six items in a pack and no vote
+  for an opened bag. A turn ends when everyone has moved or left, or when the game is told that time
+  is up.
 
 **Proved,** of talk:
 - **Rows.** Each row that a speech is broken into begins with the speaker's name and `says:`, and is
@@ -141,7 +142,8 @@ bag or vote that you typed, and that you're sent your own events, in the right w
 - **Falling behind.** Others' talk never cuts you off. If under 32 KB is waiting in your outbox,
   it's added whole, at the end. Otherwise you miss all of it, and get the line about skipped talk,
   unless one is still waiting. Anything else is added whole, and marks you to be cut off exactly
-  when it takes your outbox past 64 KB. Nobody is still marked when a change ends.
+  when it takes your outbox past 64 KB. That everyone who is marked is cut off as that change ends
+  is only tested.
 - **Leaving.** The step that ends your outbox, when you quit or are cut off, also takes your place
   in the caravan. That your name is then free, and that the game is told that you left, is only
   tested.
@@ -180,6 +182,8 @@ bag or vote that you typed, and that you're sent your own events, in the right w
 - That each computer trader moves once as a turn begins, and plays as NOTES.md says. The referee
   checks their moves in random journeys, and other tests check their odds. Journeys are played
   twice, with people's bags swapped and other forks ahead, and they must make the same moves.
+- That an `open` is refused just at the start of a fork's later balks, and that a refused line
+  changes nothing and tells the others nothing.
 - The rest of the wording, parsing, joining, leaving and players who act at once.
 - The pace at which lines are taken, and that a long paste doesn't keep a player from the news.
 
