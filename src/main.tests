@@ -894,11 +894,13 @@ const cut_off = "You fell too far behind. Goodbye.\n"
 // Bob starts journeys in which no person moves, until he hears these. Returns all that he heard.
 fn travel_until(departures: [Text]) -> Text {
   var heard = ""
-  for _ in 0..6 {
-    reply = write_bytes_until("bob", "start\n", 2m, reply => {
+  while heard.size < 40 << 10 {  // After a flood, 32 KB of news is enough to cut a player off.
+    lines = if heard.contains(" has left.") { "hire\nstart\n" } else { "start\n" }
+    reply = write_bytes_until("bob", lines, 2m, reply => {
       reply.bytes().ends_with("> For another journey, type: start\r\n")
     })
 
+    expect reply.bytes().contains("=== The market")
     heard += reply.bytes().utf8_lossy().replace("\r\n", "\n")
     if departures.all(line => heard.contains(line)) { break }
   }
