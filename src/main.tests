@@ -1,7 +1,9 @@
 // These tests run the real main on a simulated network and clock, so a wait takes no time and a
 // race can be repeated.
 import tasks
-import server/scenarios { checkpoint, close, send_sigterm, wait, write_bytes, write_bytes_until }
+import server/scenarios {
+  CommandResult, checkpoint, close, run_command, send_sigterm, wait, write_bytes, write_bytes_until,
+}
 
 fn with_server(scenario: fn()) {
   scenarios.run(main, settings: ["--listen", "127.0.0.1:8090"], scenario)
@@ -997,5 +999,127 @@ test "at any point in a journey, a refused line changes nothing and tells the ot
     expect replies.size == lines.size and replies.all(reply => reply.starts_with("! "))
     for name in four[1..] { expect receive(name) == "" }
     expect tasks.map(four, name => untimed(send(name, "look"))) == before
+  })
+}
+
+test "a newcomer's slips are each answered with advice" with scenarios {
+  with_server(() => {
+    _ = receive("ann")
+    expect send("ann", "?") == send("ann", "help")
+    expect send("ann", "") == ""
+    expect send("ann", "join") == "! Type: join NAME, or join NAME CARAVAN\n"
+    for line in ["join ann oa-sis", "join {"a".repeat(17)}"] {
+      expect send("ann", line) == "! A name is up to 16 letters (a to z) or digits.\n"
+    }
+
+    expect write_bytes("ann", [0xFF, '\n'], 200ms).bytes() == "! Please type plain UTF-8 text.\r\n"
+    expect send("ann", "join ABCDEFGHIJKLMNOP Dune7")
+      == "abcdefghijklmnop joins the caravan 'dune7'. Here: abcdefghijklmnop. Waiting for 3 more.\n"
+  })
+}
+
+test "mistakes in packing are explained, and the others hear only of the decision" with scenarios {
+  with_server(() => {
+    start_journey()
+    expect send("ann", "pack 5 salt")
+      == "! Pack exactly 6 items, as in: pack 2 salt 1 sponge 2 wool 1 pot\n"
+    expect send("ann", "pack 7 salt") == "! A bag holds only 6 items.\n"
+    expect send("ann", "pack 6 salts")
+      == "! List counts of salt, sponges, wool and pots, as in: 2 salt 4 wool\n"
+    expect send("ann", "open bob") == "! You can't do that now. Type look to see what's wanted.\n"
+    expect send("ann", "open zed") == "! No trader on this journey has that name.\n"
+    expect send("ann", "pack 3 wool, 0 salt, 3 wool") == "You pack 6 wool.\n"
+    expect receive("bob") == "ann has decided.\n"
+  })
+}
+
+// That trader's first row in a table, with one space between its words.
+fn row_of(name: Str, text: Str) -> Text {
+  row = text.lines().first_where(line => line.starts_with("  {name} ")) else panic("no row: {text}")
+  row.words().list().join(" ")
+}
+
+test "a declaration may name nothing or six of everything, and shows on look" with scenarios {
+  with_server(() => {
+    start_journey()
+    _ = all_send(four, "pack 6 wool")
+    everything = "6 salt, 6 sponges, 6 wool, 6 pots"
+    expect send("ann", "declare 0 salt") == "ann declares an empty bag.\n"
+    expect send("ann", "declare 6 pots 6 wool 6 sponges 6 salt") == "ann declares {everything}.\n"
+    expect send("ann", "declare 4 salt 3 salt") == "! A bag holds only 6 items.\n"
+    expect receive("bob") == "ann declares an empty bag.\nann declares {everything}.\n"
+
+    expect send("ann", "look").contains("\nYou declare {everything}.\n> Declare")
+    seen = send("bob", "look")
+    expect row_of("ann", seen) == "ann 0 decided {everything}"
+    expect not seen.contains("You declare")
+  })
+}
+
+test "anyone may dismiss a computer trader but not a person, unheard elsewhere" with scenarios {
+  with_server(() => {
+    gather(["ann", "bob"], "oasis")
+    expect send("other", "join ann dune").ends_with("'dune'. Here: ann. Waiting for 3 more.\n")
+    _ = send("ann", "hire 2")
+    _ = receive("bob")
+
+    dismissal = "bob dismisses bot1. Here: ann, bob. Hired: bot2. Waiting for 1 more.\n"
+    expect send("bob", "dismiss BOT1") == dismissal
+    expect send("bob", "dismiss ann") == "! No computer trader in this caravan has that name.\n"
+    expect send("bob", "hire 5") == "! A caravan holds at most 7 traders.\n"
+    expect receive("ann") == dismissal
+    expect receive("other") == ""
+  })
+}
+
+test "the bag of a trader who has quit can be opened, and she's paid for the truth" with scenarios {
+  with_server(() => {
+    reach_first_balk()
+    _ = send("di", "quit")
+    heard = all_send(four[..3], "open di")
+    expect heard.contains("\ndi's bag is opened: 6 salt (dry, 24 lb).\n")
+    payers = heard.cut_text("\ndi told the truth, and takes 2 coins from each of ").1
+    expect payers is some(list) and list.cut('.').0.split_text(", ").sorted() == four[..3]
+
+    seen = send("ann", "look")
+    expect row_of("di", seen) == "di 6 gone 6 salt"
+    for name in four[..3] { expect row_of(name, seen) == "{name} -2 thinking 6 salt" }
+  })
+}
+
+test "the last one left plays on without waiting, and wins though she's poorest" with scenarios {
+  with_server(() => {
+    start_journey()
+    _ = send("ann", "pack 6 sponges")
+    _ = all_send(four[1..], "pack 4 sponges 2 wool")
+    for name in four[1..] { _ = send(name, "quit") }
+
+    var heard = ""
+    for _ in 0..4 {
+      expect send("ann", "declare truth").contains("\n> Vote for a road")
+      heard = send("ann", "vote climb")
+      expect heard.contains("\nThe scale says 30 lb.\n")
+    }
+
+    for name in four[1..] { expect row_of(name, heard).starts_with("{name} 44 0 44 ") }
+    expect row_of("ann", heard).starts_with("ann 42 0 42 ")
+    expect heard.contains("\nThe winner: ann.\n")
+    expect send("ann", "start")
+      == "! A journey needs at least 4 traders. To add a computer trader, type: hire\n"
+  })
+}
+
+test "a bad option exits with 2, and a port in use with 1, before listening" with scenarios {
+  with_server(() => {
+    for seconds in [0, 1201] {
+      expect run_command("--listen 127.0.0.1:8091 --turn-seconds {seconds}")
+        == CommandResult { exit_code: 2, stderr: "error: --turn-seconds must be 1 to 1200\n" }
+    }
+
+    for (arguments, exit_code) in [("", 2), ("--listen 127.0.0.1:8090", 1)] {
+      ended = run_command(arguments)
+      expect ended.exit_code == exit_code
+      expect not (ended.stdout + ended.stderr).contains("listening on")
+    }
   })
 }
