@@ -3,14 +3,14 @@
 import clock
 import random
 import shared_state { SharedState, Table, Tx, Visitor }
-import ./bag
+import ./bag { Goods }
 import ./bot { Bot }
 import ./command { Order }
 import ./donkey { Seat }
 import ./game { Game, is_awaited, is_true_declaration, max_traders, min_traders }
 import ./mail { GuestId, Mail }
 import ./news { Move, News }
-import ./road
+import ./road { Fork }
 import ./speech
 import ./story
 
@@ -59,11 +59,13 @@ pub fn new(turn_time: Duration) -> SharedState<Inn> {
 pub fn change<R: Owned, E>(
   f: pure fn(edit Inn, edit Tx) -> R fails E allowing clock.Rerunnable,
 ) -> R fails E {
-  shared_state.change(Shared, (inn, tx) => {
-    outcome = f(edit inn, edit tx)
-    inn.cut_off_the_overfull(edit tx)
-    outcome
-  })
+  shared_state.change(Shared, (inn, tx) => inn.apply(edit tx, f))
+}
+
+fn Inn.apply<R, E>(edit self, edit tx: Tx, f: fn(edit Inn, edit Tx) -> R fails E) -> R fails E {
+  outcome = f(edit self, edit tx)
+  @cut_off_the_overfull(edit tx)
+  outcome
 }
 
 pub table Refusal | advice: Str {
@@ -205,28 +207,43 @@ pub fn Inn.say(edit self, edit tx: Tx, guest: GuestId, said: Str) {
   @spread_talk(edit tx, place.caravan, guest, speech.rows(place.name, said).join("\n"))
 }
 
-// The seed decides the seats, the route, and the bags of those who don't pack. The computer
-// traders' luck has a seed of its own, so that it has nothing to do with any of those.
+// All that's left to chance in a journey.
+data Draw {
+  names: List<Text>,        // in seat order
+  spare_bags: List<Goods>,  // for those who don't pack
+  route: List<Fork>,
+  bot_seed: u64,
+}
+
+// The computer traders' luck has a seed of its own, so that it has nothing to do with the rest.
+fn Draw.new(take names: List<Text>, seed: u64, bot_seed: u64) -> Draw {
+  var rng = random.new(seed)
+  rng.shuffle(edit names)
+  spare_bags = List.filled_by(names.size, _ => bag.draw_goods(edit rng))
+  Draw { names, spare_bags, route: road.draw_route(edit rng), bot_seed }
+}
+
 pub fn Inn.start(edit self, edit tx: Tx, guest: GuestId, seed: u64, bot_seed: u64) {
   place = @place_of(guest)
-  edit caravan = @caravans.at_to_edit(place.caravan)
+  caravan = @caravans.at(place.caravan)
   if caravan.journey is not none { fail Refusal.already_started }
   if caravan.size() < min_traders { fail Refusal.too_few }
 
-  var rng = random.new(seed), news = News()
-  var names = caravan.names()
-  rng.shuffle(edit names)
-  spare_bags = List.filled_by(names.size, _ => bag.draw_goods(edit rng))
-  heading = "\n=== {place.name} calls for the donkey. Round the table: {names.join(", ")} ==="
-  var bots = List<Bot>()
+  @set_out(edit tx, place, Draw(caravan.names(), seed, bot_seed))
+}
+
+fn Inn.set_out(edit self, edit tx: Tx, caller: Place, take draw: Draw) {
+  Draw { names, spare_bags, route, bot_seed } = take draw
+  edit caravan = @caravans.at_to_edit(caller.caravan)
+  heading = "\n=== {caller.name} calls for the donkey. Round the table: {names.join(", ")} ==="
+  var bots = List<Bot>(), news = News()
   for seat, name in names {
     if caravan.hired.has(name) { bots.push(Bot(seat, names.size, bot_seed)) }
   }
 
-  game = Game(spare_bags, road.draw_route(edit rng), edit news)
-  caravan.journey = Journey { game, names, bots }
-  @tell_caravan(edit tx, place.caravan, heading)
-  @spread(edit tx, place.caravan, news)
+  caravan.journey = Journey { game: Game(spare_bags, route, edit news), names, bots }
+  @tell_caravan(edit tx, caller.caravan, heading)
+  @spread(edit tx, caller.caravan, news)
 }
 
 fn Journey.seat_of(self, name: Str) -> Seat {
