@@ -1,34 +1,19 @@
 // The state that all connections share: who is in which caravan, and what each has yet to hear.
 // A change runs on a draft, so one that fails or panics leaves everything as it was.
 import clock
-import random
 import shared_state { SharedState, Table, Tx, Visitor }
-import ./bag { Goods }
-import ./bot { Bot }
 import ./command { Order }
-import ./donkey { Seat }
-import ./game { Game, is_awaited, is_true_declaration, max_traders, min_traders }
+import ./game { max_traders, min_traders }
+import ./journey { Draw, Journey }
 import ./mail { GuestId, Mail }
-import ./news { Move, News }
-import ./road { Fork }
+import ./news { News }
+import ./refusal { Refusal }
 import ./speech
 import ./story
 
 pub shared port Shared = SharedState<Inn>
 
-// When the donkey balks again, an `open` in this first part of the turn may be a leftover.
-const reading_time = 2s
-
 data Member { guest: GuestId, name: Text }
-
-data Timer { turn: Int, start: MonotonicTime, deadline: MonotonicTime }
-
-data Journey {
-  game: Game,
-  names: List<Text>,     // Each seat keeps its name, even if its trader leaves.
-  bots: List<Bot>,       // in seat order
-  timer: Timer? = none,  // This is set as each turn's news is spread.
-}
 
 data Caravan {
   members: List<Member> = [],
@@ -66,21 +51,6 @@ fn Inn.apply<R, E>(edit self, edit tx: Tx, f: fn(edit Inn, edit Tx) -> R fails E
   outcome = f(edit self, edit tx)
   @cut_off_the_overfull(edit tx)
   outcome
-}
-
-pub table Refusal | advice: Str {
-  not_joined      | "Join a caravan first. Type: join NAME"
-  already_joined  | "You're already in a caravan."
-  name_taken      | "Someone in that caravan has that name."
-  caravan_full    | "That caravan is full. To form another, type: join NAME CARAVAN"
-  on_the_road     | "That caravan is on the road. To form another, type: join NAME CARAVAN"
-  already_started | "The journey has already begun."
-  too_few         | "A journey needs at least 4 traders. To add a computer trader, type: hire"
-  too_many        | "A caravan holds at most 7 traders."
-  not_hired       | "No computer trader in this caravan has that name."
-  not_started     | "The journey hasn't begun. Once there are 4 to 7 of you, type: start"
-  no_such_trader  | "No trader on this journey has that name."
-  too_soon        | "The donkey has balked again. Read the news, then vote."
 }
 
 fn Caravan.size(self) -> Int { @members.size + @hired.size }
@@ -207,22 +177,6 @@ pub fn Inn.say(edit self, edit tx: Tx, guest: GuestId, said: Str) {
   @spread_talk(edit tx, place.caravan, guest, speech.rows(place.name, said).join("\n"))
 }
 
-// All that's left to chance in a journey.
-data Draw {
-  names: List<Text>,        // in seat order
-  spare_bags: List<Goods>,  // for those who don't pack
-  route: List<Fork>,
-  bot_seed: u64,
-}
-
-// The computer traders' luck has a seed of its own, so that it has nothing to do with the rest.
-fn Draw.new(take names: List<Text>, seed: u64, bot_seed: u64) -> Draw {
-  var rng = random.new(seed)
-  rng.shuffle(edit names)
-  spare_bags = List.filled_by(names.size, _ => bag.draw_goods(edit rng))
-  Draw { names, spare_bags, route: road.draw_route(edit rng), bot_seed }
-}
-
 pub fn Inn.start(edit self, edit tx: Tx, guest: GuestId, seed: u64, bot_seed: u64) {
   place = @place_of(guest)
   caravan = @caravans.at(place.caravan)
@@ -233,56 +187,12 @@ pub fn Inn.start(edit self, edit tx: Tx, guest: GuestId, seed: u64, bot_seed: u6
 }
 
 fn Inn.set_out(edit self, edit tx: Tx, caller: Place, take draw: Draw) {
-  Draw { names, spare_bags, route, bot_seed } = take draw
+  heading = "\n=== {caller.name} calls for the donkey. Round the table: {draw.names.join(", ")} ==="
   edit caravan = @caravans.at_to_edit(caller.caravan)
-  heading = "\n=== {caller.name} calls for the donkey. Round the table: {names.join(", ")} ==="
-  var bots = List<Bot>(), news = News()
-  for seat, name in names {
-    if caravan.hired.has(name) { bots.push(Bot(seat, names.size, bot_seed)) }
-  }
-
-  caravan.journey = Journey { game: Game(spare_bags, route, edit news), names, bots }
+  var news = News()
+  caravan.journey = Journey(draw, caravan.hired, edit news)
   @tell_caravan(edit tx, caller.caravan, heading)
   @spread(edit tx, caller.caravan, news)
-}
-
-fn Journey.seat_of(self, name: Str) -> Seat {
-  @names.find_where(other => other == name) else fail Refusal.no_such_trader
-}
-
-fn Journey.member_seat(self, name: Str) -> Seat {
-  @seat_of(name) catch _ { panic("nobody joins a caravan during its journey") }
-}
-
-fn Journey.move_for(self, seat: Seat, order: Order) -> Move {
-  match order {
-    :pack(goods) => :pack(goods)
-    :declare(goods) => :declare(goods)
-    :declare_truth => @game.true_declaration(seat)
-    :vote(road) => :vote(road)
-    :open(name) => :open(@seat_of(name))
-  }
-}
-
-fn Journey.move_person(edit self, seat: Seat, order: Order, edit news: News) {
-  // `declare truth` gives away only the mover's own goods, and is never a lie.
-  claim before Game.play(game, mover, move, _) {
-    if order is :declare_truth { is_true_declaration(game, mover, move) }
-  }
-
-  // Any other declaration is just what was typed.
-  claim before Game.play(_, _, move, _) {
-    if move is :declare(goods) { order is :declare_truth or order == :declare(goods) }
-  }
-
-  @game.play(seat, @move_for(seat, order), edit news)
-}
-
-// A short turn leaves half of its time for voting.
-fn Journey.is_too_soon_to_open(self) -> Bool {
-  @game.has_balked_again()
-    and @timer is some(timer)
-    and Clock.monotonic() - timer.start < min(reading_time, (timer.deadline - timer.start) / 2)
 }
 
 pub fn Inn.play(edit self, edit tx: Tx, guest: GuestId, order: Order) {
@@ -290,10 +200,8 @@ pub fn Inn.play(edit self, edit tx: Tx, guest: GuestId, order: Order) {
 
   place = @place_of(guest)
   edit journey = @caravans.at_to_edit(place.caravan).journey else fail Refusal.not_started
-  if order is :open(_) and journey.is_too_soon_to_open() { fail Refusal.too_soon }
-
   var news = News()
-  journey.move_person(journey.member_seat(place.name), order, edit news)
+  journey.play(place.name, order, edit news)
   @spread(edit tx, place.caravan, news)
 }
 
@@ -301,17 +209,11 @@ pub fn Inn.look(edit self, edit tx: Tx, guest: GuestId) {
   place = @place_of(guest)
   caravan = @caravans.at(place.caravan)
   journey = caravan.journey else return @mail.tell(edit tx, guest, caravan.roll_call())
-  for event in journey.game.view(journey.member_seat(place.name)) {
+  for event in journey.view(place.name) {
     @mail.tell(edit tx, guest, story.tell(event, journey.names))
   }
 
-  if journey.timer is some(timer) {
-    @mail.tell(edit tx, guest, story.time_left(max(timer.deadline - Clock.monotonic(), 0s)))
-  }
-}
-
-fn Journey.is_overdue(self) -> Bool {
-  @timer is some(timer) and Clock.monotonic() >= timer.deadline
+  if journey.time_left() is some(time) { @mail.tell(edit tx, guest, story.time_left(time)) }
 }
 
 pub fn Inn.overdue_caravans(self) -> List<Text> {
@@ -325,37 +227,8 @@ pub fn Inn.time_out(edit self, edit tx: Tx, caravan_name: Str) {
   if not journey.is_overdue() { return }
 
   var news = News()
-  journey.game.time_out(edit news)
+  journey.time_out(edit news)
   @spread(edit tx, caravan_name, news)
-}
-
-// Each computer trader hears its part of the news that began this turn, and moves. Returns the news
-// of those moves.
-fn Journey.move_bots(edit self, news: News) -> News {
-  // It hears only what a person in its seat would, and the move that's played there is its answer.
-  claim before Bot.hear(bot, event) { news.heard_by(bot.seat).has(event) }
-  claim before Game.play(_, seat, move, _) {
-    last Bot.hear(mover, _) returned answer and mover.seat == seat and answer == move
-  }
-
-  // It never ends a turn for anyone else, or moves for them.
-  claim every seat: Seat {
-    if is_awaited(old @game, seat) and every bot in old @bots { bot.seat != seat } {
-      is_awaited(@game, seat) and @game.turn == old @game.turn
-    }
-  }
-
-  var replies = News()
-  for edit bot in @bots {
-    for event in news.heard_by(bot.seat) {
-      move = bot.hear(event) else continue
-      @game.play(bot.seat, move, edit replies) catch _ {
-        panic("a computer trader's move is legal")
-      }
-    }
-  }
-
-  replies
 }
 
 fn Inn.tell_news(edit self, edit tx: Tx, caravan_name: Str, news: News) {
@@ -380,13 +253,11 @@ fn Inn.spread(edit self, edit tx: Tx, caravan_name: Str, news: News) {
   @tell_news(edit tx, caravan_name, news)
   edit caravan = @caravans.at_to_edit(caravan_name)
   edit journey = caravan.journey else panic("news only comes from a journey")
-  if journey.game.phase is :over {
+  if journey.is_over() {
     caravan.journey = none
     @tell_caravan(edit tx, caravan_name, "> For another journey, type: start")
-  } else if journey.timer?.turn != journey.game.turn {
-    start = Clock.monotonic()
-    journey.timer = Timer { turn: journey.game.turn, start, deadline: start + @turn_time }
-    replies = journey.move_bots(news)  // These can't end the turn, as a person has yet to move.
+  } else if journey.has_new_turn() {
+    replies = journey.begin_turn(@turn_time, news)
     @tell_caravan(edit tx, caravan_name, story.time_left(@turn_time))
     @tell_news(edit tx, caravan_name, replies)
   }
@@ -428,7 +299,7 @@ fn Inn.unseat(edit self, edit tx: Tx, guest: GuestId) {
   departure = "{place.name} has left."
   edit journey = caravan.journey else return @spread_talk(edit tx, place.caravan, guest, departure)
   var news = News()
-  journey.game.leave(journey.member_seat(place.name), edit news)
+  journey.leave(place.name, edit news)
   @tell_caravan(edit tx, place.caravan, departure)
   @spread(edit tx, place.caravan, news)
 }

@@ -1,7 +1,12 @@
 // Plays journeys through the inn, and reads the very lines that each guest would be sent.
+import random
 import tasks
-import ./news { Event }
+import ./bag { Goods }
+import ./donkey { Seat }
+import ./game { Game }
+import ./news { Event, Move }
 import ./referee { Referee }
+import ./road { Fork }
 
 const turn_time = 120s
 const people: [Str] = ["ann", "bob", "cy", "di", "ed", "fay", "gil"]

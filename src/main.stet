@@ -9,6 +9,7 @@ import ./bot
 import ./donkey
 import ./game
 import ./inn { Shared }
+import ./journey
 import ./mail
 import ./news
 import ./talk
@@ -21,13 +22,13 @@ claim never uses news.News.add except [game.Game.tell]
 claim never uses donkey.Donkey.cross except [game.Game.cross]
 
 // These are the only ways that a seat's secrets leave a game, and these are their only uses.
-claim never uses game.Game.true_declaration except [inn.Journey.move_for]
+claim never uses game.Game.true_declaration except [journey.Journey.move_for]
 claim never uses game.Game.view except [inn.Inn.look]
-claim never uses news.News.heard_by except [inn.Inn.tell_news, inn.Journey.move_bots]
+claim never uses news.News.heard_by except [inn.Inn.tell_news, journey.Journey.move_bots]
 
 // No move, and nothing that a computer trader learns, gets round the claims on these two.
-claim never uses game.Game.play except [inn.Journey.move_person, inn.Journey.move_bots]
-claim never uses bot.Bot.hear except [inn.Journey.move_bots]
+claim never uses game.Game.play except [journey.Journey.move_person, journey.Journey.move_bots]
+claim never uses bot.Bot.hear except [journey.Journey.move_bots]
 
 // No change leaves a guest over the limit, and none tells them goodbye but leaves them seated.
 claim never uses shared_state.change except [inn.change]

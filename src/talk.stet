@@ -9,6 +9,7 @@ import ./game
 import ./help
 import ./inn { Inn, Shared }
 import ./mail { GuestId }
+import ./refusal { Refusal }
 
 const max_line_size = 500
 const piece_size = 4 << 10
@@ -172,7 +173,7 @@ fn obey(guest: GuestId, line: [u8]) {
   } catch failure {
     advice = match failure {
       Mistake(mistake) => mistake.advice
-      inn.Refusal(refusal) => refusal.advice
+      Refusal(refusal) => refusal.advice
       game.Refusal(refusal) => refusal.advice
     }
 
