@@ -2,8 +2,9 @@
 // A change runs on a draft, so one that fails or panics leaves everything as it was.
 import clock
 import shared_state { SharedState, Table, Tx, Visitor }
+import ./caravan { Caravan, Member }
 import ./command { Order }
-import ./game { max_traders, min_traders }
+import ./game { min_traders }
 import ./journey { Draw, Journey }
 import ./mail { GuestId, Mail }
 import ./news { News }
@@ -12,14 +13,6 @@ import ./speech
 import ./story
 
 pub shared port Shared = SharedState<Inn>
-
-data Member { guest: GuestId, name: Text }
-
-data Caravan {
-  members: List<Member> = [],
-  hired: List<Text> = [],  // the computer traders' names, in the order of hiring
-  journey: Journey? = none,
-}
 
 data Place { caravan: Text, name: Text }
 
@@ -53,25 +46,6 @@ fn Inn.apply<R, E>(edit self, edit tx: Tx, f: fn(edit Inn, edit Tx) -> R fails E
   outcome
 }
 
-fn Caravan.size(self) -> Int { @members.size + @hired.size }
-
-fn Caravan.names(self) -> List<Text> { @members.map(member => member.name) + @hired }
-
-fn Caravan.has_name(self, name: Str) -> Bool {
-  @members.any(member => member.name == name) or @hired.any(hired => hired == name)
-}
-
-fn Caravan.roll_call(self) -> Text {
-  var here = "Here: {@members.map(member => member.name).join(", ")}."
-  if not @hired.is_empty() { here.add(" Hired: {@hired.join(", ")}.") }
-  missing = min_traders - @size()
-  if missing > 0 {
-    "{here} Waiting for {missing} more."
-  } else {
-    "{here}\n> Once everyone is here, type: start"
-  }
-}
-
 fn Inn.place_of(self, guest: GuestId) -> Place { @places.get(guest) else fail Refusal.not_joined }
 
 fn Inn.tell_caravan(edit self, edit tx: Tx, caravan: Str, text: Str) {
@@ -89,39 +63,10 @@ fn Inn.spread_talk(edit self, edit tx: Tx, caravan: Str, source: GuestId, text: 
   }
 }
 
-// Returns the name of the computer trader that gave up its seat, if one had to.
-fn Caravan.admit(edit self, take member: Member) -> Text? {
-  // Only a journey, seven people or a name that's taken can keep a person out.
-  claim succeeds
-    == (old @journey is none
-      and old @members.size < 7
-      and not (old @hired).has(member.name)
-      and every other in old @members { other.name != member.name })
-
-  claim if fails { identical(self, old self) } else { @members == old @members + [member] }
-
-  // The one hired last goes, and only if there's no other seat.
-  claim if succeeds and old @members.size + old @hired.size == 7 {
-    result is some(name) and @hired + [name] == old @hired
-  }
-
-  claim if succeeds and old @members.size + old @hired.size < 7 {
-    result is none and @hired == old @hired
-  }
-
-  if @journey is not none { fail Refusal.on_the_road }
-  if @members.size >= max_traders { fail Refusal.caravan_full }
-  if @has_name(member.name) { fail Refusal.name_taken }
-
-  displaced = if @size() == max_traders { @hired.pop() } else { none }
-  @members.push(member)
-  displaced
-}
-
 pub fn Inn.join(edit self, edit tx: Tx, guest: GuestId, caravan_name: Str, name: Str) {
   if @mail.outbox_of(guest).is_last { return }  // They were cut off as this line arrived.
   if @places.has(guest) { fail Refusal.already_joined }
-  edit caravan = @caravans.get_or_insert(caravan_name, Caravan {})
+  edit caravan = @caravans.get_or_insert(caravan_name, Caravan())
   displaced = caravan.admit(Member { guest, name })
   roll_call = caravan.roll_call()
   @places.put(guest, Place { caravan: caravan_name, name })
@@ -133,35 +78,12 @@ pub fn Inn.join(edit self, edit tx: Tx, guest: GuestId, caravan_name: Str, name:
   @spread_talk(edit tx, caravan_name, guest, arrival)
 }
 
-fn Caravan.free_bot_name(self) -> Text {
-  var number = 1
-  while @has_name("bot{number}") { number += 1 }
-  "bot{number}"
-}
-
-fn Caravan.hire(edit self, count: Size) {
-  claim succeeds == (old @journey is none and old @members.size + old @hired.size + count <= 7)
-  claim if fails { identical(self, old self) } else { @hired.size == old @hired.size + count }
-  claim @members == old @members
-
-  if @journey is not none { fail Refusal.already_started }
-  if @size() + count > max_traders { fail Refusal.too_many }
-  for _ in 0..count { @hired.push(@free_bot_name()) }
-}
-
 pub fn Inn.hire(edit self, edit tx: Tx, guest: GuestId, count: Size) {
   place = @place_of(guest)
   edit caravan = @caravans.at_to_edit(place.caravan)
   caravan.hire(count)
   notice = "{place.name} hires {caravan.hired.last_items(count).join(", ")}. {caravan.roll_call()}"
   @spread_talk(edit tx, place.caravan, guest, notice)
-}
-
-fn Caravan.dismiss(edit self, name: Str) {
-  claim @members == old @members
-
-  if @journey is not none { fail Refusal.already_started }
-  _ = @hired.remove(@hired.find_where(hired => hired == name) else fail Refusal.not_hired)
 }
 
 pub fn Inn.dismiss(edit self, edit tx: Tx, guest: GuestId, name: Str) {
@@ -293,7 +215,7 @@ fn Inn.unseat(edit self, edit tx: Tx, guest: GuestId) {
   @places.remove(guest)
 
   edit caravan = @caravans.at_to_edit(place.caravan)
-  caravan.members.retain(member => member.guest != guest)
+  caravan.remove_member(guest)
   if caravan.members.is_empty() { return @caravans.remove(place.caravan) }
 
   departure = "{place.name} has left."
