@@ -1,5 +1,7 @@
 // The state that all connections share: who is in which caravan, and what each has yet to hear.
 // A change runs on a draft, so one that fails or panics leaves everything as it was.
+part departures, routing
+
 import clock
 import shared_state { SharedState, Table, Tx, Visitor }
 import ./caravan { Caravan, Member }
@@ -48,21 +50,6 @@ fn Inn.apply<R, E>(edit self, edit tx: Tx, f: fn(edit Inn, edit Tx) -> R fails E
 
 fn Inn.place_of(self, guest: GuestId) -> Place { @places.get(guest) else fail Refusal.not_joined }
 
-fn Inn.tell_caravan(edit self, edit tx: Tx, caravan: Str, text: Str) {
-  for member in @caravans.at(caravan).members { @mail.tell(edit tx, member.guest, text) }
-}
-
-// A member who has fallen behind misses this, unless it's their own doing.
-fn Inn.spread_talk(edit self, edit tx: Tx, caravan: Str, source: GuestId, text: Str) {
-  for member in @caravans.at(caravan).members {
-    if member.guest == source {
-      @mail.tell(edit tx, member.guest, text)
-    } else {
-      @mail.tell_talk(edit tx, member.guest, text)
-    }
-  }
-}
-
 pub fn Inn.join(edit self, edit tx: Tx, guest: GuestId, caravan_name: Str, name: Str) {
   if @mail.outbox_of(guest).is_last { return }  // They were cut off as this line arrived.
   if @places.has(guest) { fail Refusal.already_joined }
@@ -71,11 +58,11 @@ pub fn Inn.join(edit self, edit tx: Tx, guest: GuestId, caravan_name: Str, name:
   roll_call = caravan.roll_call()
   @places.put(guest, Place { caravan: caravan_name, name })
   if displaced is some(hired) {
-    @spread_talk(edit tx, caravan_name, guest, "{hired} gives up its seat.")
+    @talk_to_caravan(edit tx, caravan_name, guest, "{hired} gives up its seat.")
   }
 
   arrival = "{name} joins the caravan '{caravan_name}'. {roll_call}"
-  @spread_talk(edit tx, caravan_name, guest, arrival)
+  @talk_to_caravan(edit tx, caravan_name, guest, arrival)
 }
 
 pub fn Inn.hire(edit self, edit tx: Tx, guest: GuestId, count: Size) {
@@ -83,7 +70,7 @@ pub fn Inn.hire(edit self, edit tx: Tx, guest: GuestId, count: Size) {
   edit caravan = @caravans.at_to_edit(place.caravan)
   caravan.hire(count)
   notice = "{place.name} hires {caravan.hired.last_items(count).join(", ")}. {caravan.roll_call()}"
-  @spread_talk(edit tx, place.caravan, guest, notice)
+  @talk_to_caravan(edit tx, place.caravan, guest, notice)
 }
 
 pub fn Inn.dismiss(edit self, edit tx: Tx, guest: GuestId, name: Str) {
@@ -91,12 +78,12 @@ pub fn Inn.dismiss(edit self, edit tx: Tx, guest: GuestId, name: Str) {
   edit caravan = @caravans.at_to_edit(place.caravan)
   caravan.dismiss(name)
   notice = "{place.name} dismisses {name}. {caravan.roll_call()}"
-  @spread_talk(edit tx, place.caravan, guest, notice)
+  @talk_to_caravan(edit tx, place.caravan, guest, notice)
 }
 
 pub fn Inn.say(edit self, edit tx: Tx, guest: GuestId, said: Str) {
   place = @place_of(guest)
-  @spread_talk(edit tx, place.caravan, guest, speech.rows(place.name, said).join("\n"))
+  @talk_to_caravan(edit tx, place.caravan, guest, speech.rows(place.name, said).join("\n"))
 }
 
 pub fn Inn.start(edit self, edit tx: Tx, guest: GuestId, seed: u64, bot_seed: u64) {
@@ -114,7 +101,7 @@ fn Inn.set_out(edit self, edit tx: Tx, caller: Place, take draw: Draw) {
   var news = News()
   caravan.journey = Journey(draw, caravan.hired, edit news)
   @tell_caravan(edit tx, caller.caravan, heading)
-  @spread(edit tx, caller.caravan, news)
+  @advance_journey(edit tx, caller.caravan, news)
 }
 
 pub fn Inn.play(edit self, edit tx: Tx, guest: GuestId, order: Order) {
@@ -124,7 +111,7 @@ pub fn Inn.play(edit self, edit tx: Tx, guest: GuestId, order: Order) {
   edit journey = @caravans.at_to_edit(place.caravan).journey else fail Refusal.not_started
   var news = News()
   journey.play(place.name, order, edit news)
-  @spread(edit tx, place.caravan, news)
+  @advance_journey(edit tx, place.caravan, news)
 }
 
 pub fn Inn.look(edit self, edit tx: Tx, guest: GuestId) {
@@ -150,28 +137,11 @@ pub fn Inn.time_out(edit self, edit tx: Tx, caravan_name: Str) {
 
   var news = News()
   journey.time_out(edit news)
-  @spread(edit tx, caravan_name, news)
+  @advance_journey(edit tx, caravan_name, news)
 }
 
-fn Inn.tell_news(edit self, edit tx: Tx, caravan_name: Str, news: News) {
-  caravan = @caravans.at(caravan_name)
-  journey = caravan.journey else panic("news only comes from a journey")
-  for member in caravan.members {
-    seat = journey.member_seat(member.name)
-    for event in news.heard_by(seat) {
-      text = story.tell(event, journey.names)
-      if event is :redeclared(speaker, _) and speaker != seat {
-        @mail.tell_talk(edit tx, member.guest, text)
-      } else {
-        @mail.tell(edit tx, member.guest, text)
-      }
-    }
-  }
-}
-
-// Tells each member their part of the news. If a turn has begun, it starts the timer, and the
-// computer traders move. Every change to a game ends with this.
-fn Inn.spread(edit self, edit tx: Tx, caravan_name: Str, news: News) {
+// Every change to a game ends with this. It tells the news, and then does what the game now needs.
+fn Inn.advance_journey(edit self, edit tx: Tx, caravan_name: Str, news: News) {
   @tell_news(edit tx, caravan_name, news)
   edit caravan = @caravans.at_to_edit(caravan_name)
   edit journey = caravan.journey else panic("news only comes from a journey")
@@ -179,49 +149,8 @@ fn Inn.spread(edit self, edit tx: Tx, caravan_name: Str, news: News) {
     caravan.journey = none
     @tell_caravan(edit tx, caravan_name, "> For another journey, type: start")
   } else if journey.has_new_turn() {
-    replies = journey.begin_turn(@turn_time, news)
+    bot_news = journey.begin_turn(@turn_time, news)
     @tell_caravan(edit tx, caravan_name, story.time_left(@turn_time))
-    @tell_news(edit tx, caravan_name, replies)
+    @tell_news(edit tx, caravan_name, bot_news)
   }
-}
-
-// Forgets a guest whose connection has ended.
-pub fn Inn.leave(edit self, edit tx: Tx, guest: GuestId) {
-  @mail.remove_guest(guest)
-  @unseat(edit tx, guest)
-}
-
-// The guest leaves now. Their connection may last much longer, as it waits for them to read.
-pub fn Inn.see_off(edit self, edit tx: Tx, guest: GuestId, farewell: Str) {
-  claim after Mail.dismiss(_, _, dismissed, _) returned _ { Inn.unseat(guest: dismissed) called }
-  claim not @places.has(guest)
-
-  @mail.dismiss(edit tx, guest, farewell)
-  @unseat(edit tx, guest)
-}
-
-// This waits for the end of a change, so that nobody can win a journey whose end they won't hear.
-// One departure's news may take another guest over the limit.
-fn Inn.cut_off_the_overfull(edit self, edit tx: Tx) {
-  claim @mail.overfull.is_empty()
-
-  while @mail.overfull.first() is some(guest) {
-    @see_off(edit tx, guest, "You fell too far behind. Goodbye.")
-  }
-}
-
-fn Inn.unseat(edit self, edit tx: Tx, guest: GuestId) {
-  place = copy (@places.get(guest) else return)
-  @places.remove(guest)
-
-  edit caravan = @caravans.at_to_edit(place.caravan)
-  caravan.remove_member(guest)
-  if caravan.members.is_empty() { return @caravans.remove(place.caravan) }
-
-  departure = "{place.name} has left."
-  edit journey = caravan.journey else return @spread_talk(edit tx, place.caravan, guest, departure)
-  var news = News()
-  journey.leave(place.name, edit news)
-  @tell_caravan(edit tx, place.caravan, departure)
-  @spread(edit tx, place.caravan, news)
 }

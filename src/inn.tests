@@ -45,7 +45,9 @@ fn Party.say(edit self, name: Str, said: Str) {
   @act(name, (inn, tx, guest) => inn.say(edit tx, guest, said))
 }
 
-fn Party.hang_up(edit self, name: Str) { @act(name, (inn, tx, guest) => inn.leave(edit tx, guest)) }
+fn Party.hang_up(edit self, name: Str) {
+  @act(name, (inn, tx, guest) => inn.forget_guest(edit tx, guest))
+}
 
 // Returns the advice that comes with a refusal, or none if the order is obeyed.
 fn Party.try_order(edit self, name: Str, order: Order) -> Text? {

@@ -116,7 +116,7 @@ pub fn Mail.tell_talk(edit self, edit tx: Tx, guest: GuestId, text: Str) {
 }
 
 // Tells a guest one last thing, after which the connection ends.
-pub fn Mail.dismiss(edit self, edit tx: Tx, guest: GuestId, text: Str) {
+pub fn Mail.end_outbox(edit self, edit tx: Tx, guest: GuestId, text: Str) {
   @tell(edit tx, guest, text)
   @outboxes.at_to_edit(guest).is_last = true
   @overfull.retain(other => other != guest)

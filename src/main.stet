@@ -32,7 +32,7 @@ claim never uses bot.Bot.hear except [journey.Journey.move_bots]
 
 // No change leaves a guest over the limit, and none tells them goodbye but leaves them seated.
 claim never uses shared_state.change except [inn.change]
-claim never uses mail.Mail.dismiss except [inn.Inn.see_off]
+claim never uses mail.Mail.end_outbox except [inn.Inn.say_goodbye]
 
 // A turn has to be well under the hour after which a silent connection is closed.
 type TurnSeconds = Int where 1 <= it <= 1200

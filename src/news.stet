@@ -49,6 +49,12 @@ pub type Event =
   | rewarded(coins: Int)  // for your own bluff
   | sold(List<Sale>, winners: List<Seat>)
 
+// Whether this listener may miss the event while they're behind. It's the only one that another
+// trader can cause as often as they like.
+pub fn Event.is_talk_to(self, listener: Seat) -> Bool {
+  self is :redeclared(speaker, _) and speaker != listener
+}
+
 pub type Audience = everyone | only(Seat) | all_but(Seat)
 
 pub spec fn is_among(listener: Int, audience: Audience) -> Bool {

@@ -36,9 +36,9 @@ pub const options: listener.Options = listener.Options {
 }
 
 // However the connection ends, even in a panic, its Guest is dropped and gives up its place.
-unique type Guest { id: GuestId } cleanup leave(id)
+unique type Guest { id: GuestId } cleanup forget(id)
 
-fn leave(guest: GuestId) { inn.change((inn, tx) => inn.leave(edit tx, guest)) }
+fn forget(guest: GuestId) { inn.change((inn, tx) => inn.forget_guest(edit tx, guest)) }
 
 fn tell(guest: GuestId, text: Str) { inn.change((inn, tx) => inn.mail.tell(edit tx, guest, text)) }
 
@@ -194,7 +194,7 @@ fn run(edit inn: Inn, edit tx: Tx, guest: GuestId, command: Command) {
     :dismiss(name) => inn.dismiss(edit tx, guest, name)
     :start => inn.start(edit tx, guest, fresh_seed(), bot_seed: fresh_seed())
     :play(order) => inn.play(edit tx, guest, order)
-    :quit => inn.see_off(edit tx, guest, "Goodbye.")
+    :quit => inn.say_goodbye(edit tx, guest, "Goodbye.")
   }
 }
 
