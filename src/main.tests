@@ -2,22 +2,20 @@
 // race can be repeated.
 import tasks
 import server/scenarios {
-  CommandResult, checkpoint, close, run_command, send_sigterm, wait, write_bytes, write_bytes_until,
+  CommandResult, Reply, checkpoint, close, run_command, send_sigterm, wait, write_bytes,
+  write_bytes_until,
 }
 
-fn with_server(scenario: fn()) {
-  scenarios.run(main, settings: ["--listen", "127.0.0.1:8090"], scenario)
-}
-
-fn with_turns_of(seconds: Int, scenario: fn()) {
-  flags: List<Text> = ["--listen", "127.0.0.1:8090", "--turn-seconds", "{seconds}"]
+fn with_server(turn_seconds: Int? = none, scenario: fn()) {
+  var flags: List<Text> = ["--listen", "127.0.0.1:8090"]
+  if turn_seconds is some(seconds) { flags.append(["--turn-seconds", "{seconds}"]) }
   scenarios.run(main, settings: flags, scenario)
 }
 
+fn text_of(reply: Reply) -> Text { reply.bytes().utf8_lossy().replace("\r\n", "\n") }
+
 // Sends text on the named connection, which stays open, and returns the lines that arrive.
-fn exchange(connection: Str, text: Str) -> Text {
-  write_bytes(connection, text, 200ms).bytes().utf8_lossy().replace("\r\n", "\n")
-}
+fn exchange(connection: Str, text: Str) -> Text { text_of(write_bytes(connection, text, 200ms)) }
 
 fn send(connection: Str, line: Str) -> Text { exchange(connection, "{line}\n") }
 
@@ -46,7 +44,7 @@ test "a caravan hears its own members, and nobody else" with scenarios {
   })
 }
 
-test "a name is free again once its owner quits or is cut off" with scenarios {
+test "a name is free again once its owner quits or hangs up" with scenarios {
   with_server(() => {
     gather(["ann", "bob", "cy"])
     expect send("other", "join ann").ends_with("! Someone in that caravan has that name.\n")
@@ -58,6 +56,7 @@ test "a name is free again once its owner quits or is cut off" with scenarios {
     expect receive("cy") == "ann has left.\nbob has left.\n"
     expect send("other", "join ann")
       == "ann joins the caravan 'well'. Here: cy, ann. Waiting for 2 more.\n"
+    expect send("another", "join bob").ends_with("Here: cy, ann, bob. Waiting for 1 more.\n")
   })
 }
 
@@ -91,13 +90,9 @@ test "a shutdown says goodbye, and doesn't wait for an idle player" with scenari
 
 const four: [Str] = ["ann", "bob", "cy", "di"]
 
-// Each of `names` sends the line. Returns all that the first of them hears.
+// They all send the line at once. Returns all that the first of them then hears.
 fn all_send(names: [Str], line: Str) -> Text {
-  var heard = send(names[0], line)
-  for name in names[1..] { _ = send(name, line) }
-  heard += receive(names[0])
-  for name in names[1..] { _ = receive(name) }
-  heard
+  tasks.map(names, name => send(name, line))[0] + tasks.map(names, name => receive(name))[0]
 }
 
 fn start_journey() {
@@ -413,7 +408,7 @@ test "a spare bag can't be learned from an earlier journey" with scenarios {
 
 test "--turn-seconds sets the length of a turn" with scenarios {
   seconds = each(5, 1200)
-  with_turns_of(seconds, () => {
+  with_server(turn_seconds: seconds, () => {
     gather(four)
     expect send("ann", "start").ends_with("  You have {seconds.with_commas()} seconds.\n")
     wait(Duration.from_seconds(seconds - 1))
@@ -673,7 +668,7 @@ test "however joining, hiring and dismissing overlap, seven people get a place" 
 // Returns as soon as something arrives.
 fn await_news(connection: Str, limit: Duration) -> Text {
   first = write_bytes_until(connection, "", limit, reply => reply.bytes().ends_with("\n"))
-  first.bytes().utf8_lossy().replace("\r\n", "\n") + receive(connection)
+  text_of(first) + receive(connection)
 }
 
 // Ann, who is the only person, makes the move that the last prompt asks for.
@@ -804,17 +799,11 @@ test "forgetting say doesn't start a journey, and help and look ignore extra wor
 
 const too_soon = "! The donkey has balked again. Read the news, then vote.\n"
 
-// Sends a line on each connection at once, and returns all that the first of them then hears.
-fn send_together(names: [Str], line: Str) -> Text {
-  tasks.map(names, name => send(name, line))[0] + tasks.map(names, name => receive(name))[0]
-}
-
 // With 6 salt each on the climb, the donkey balks at least three times.
 fn reach_first_balk() {
-  gather(four)
-  _ = send("ann", "start")
-  for line in ["pack 6 salt", "declare truth"] { _ = send_together(four, line) }
-  expect send_together(four, "vote climb").contains("THE DONKEY BALKS!")
+  start_journey()
+  for line in ["pack 6 salt", "declare truth"] { _ = all_send(four, line) }
+  expect all_send(four, "vote climb").contains("THE DONKEY BALKS!")
 }
 
 test "a repeated open doesn't count at the next balk" with scenarios {
@@ -850,7 +839,7 @@ fn miss_first_balk() {
 }
 
 test "a late open doesn't count at the next balk" with scenarios {
-  with_turns_of(10, () => {
+  with_server(turn_seconds: 10, () => {
     miss_first_balk()
     wait(900ms)
     expect send("ann", "open bob\nopen di\nsay wait") == "{too_soon}{too_soon}ann says: wait\n"
@@ -862,7 +851,7 @@ test "a late open doesn't count at the next balk" with scenarios {
 }
 
 test "in a short turn, an open is too soon only in the first half" with scenarios {
-  with_turns_of(2, () => {
+  with_server(turn_seconds: 2, () => {
     miss_first_balk()
     wait(400ms)
     expect send("ann", "open bob") == too_soon
@@ -903,7 +892,7 @@ fn travel_until(departures: [Text]) -> Text {
     })
 
     expect reply.bytes().contains("=== The market")
-    heard += reply.bytes().utf8_lossy().replace("\r\n", "\n")
+    heard += text_of(reply)
     if departures.all(line => heard.contains(line)) { break }
   }
 
@@ -911,7 +900,7 @@ fn travel_until(departures: [Text]) -> Text {
 }
 
 test "a player who is cut off leaves, and her name is free before she reads again" with scenarios {
-  with_turns_of(1, () => {
+  with_server(turn_seconds: 1, () => {
     gather(["ann"])
     flood("well", visits: 4)
     _ = send("bob", "join bob\nhire 5")
@@ -948,7 +937,7 @@ test "whoever is cut off, by whichever line, leaves in that turn and plays no fu
   pages: [Pages; 2],
   hired: Hires,
 ) with scenarios {
-  with_turns_of(1, () => {
+  with_server(turn_seconds: 1, () => {
     sleepers = ["ann", "cy"]
     gather(sleepers)
     for at, name in sleepers { type_for_later(name, "rules\n".repeat(pages[at])) }
@@ -980,7 +969,7 @@ test "at any point in a journey, a refused line changes nothing and tells the ot
     with scenarios {
   with_server(() => {
     gather(four)
-    for line in script[..each(0..=script.size)] { _ = send_together(four, line) }
+    for line in script[..each(0..=script.size)] { _ = all_send(four, line) }
     before = tasks.map(four, name => untimed(send(name, "look")))
     lines = [
       "open zed",
