@@ -12,7 +12,7 @@ import ./inn { Shared }
 import ./journey
 import ./mail
 import ./news
-import ./talk
+import ./session
 import ./timer
 
 // No news gets round the claims on `Game.tell`.
@@ -49,10 +49,10 @@ fn main() {
     has_listened = listener.serve(
       address.host,
       address.port,
-      talk.options,
+      session.options,
       port => Console.line("listening on {address.line_with_port(port)}"),
-      connection => talk.handle_connection(edit connection),
-      talk.send_goodbye,
+      connection => session.handle_connection(edit connection),
+      session.send_goodbye,
       background: timer.run,
     )
     if not has_listened { tasks.quit(1) }
