@@ -4,6 +4,7 @@ import rate_limit { Bucket, BucketLimit }
 import shared_state { Tx }
 import tasks
 import server/listener
+import ./backlog { Transit }
 import ./command { Command, Mistake }
 import ./game
 import ./help
@@ -12,15 +13,6 @@ import ./mail { GuestId }
 import ./refusal { Refusal }
 
 const max_line_size = 500
-const piece_size = 4 << 10
-const max_stall = 1h  // Others' talk can fill a connection, which mustn't shorten a player's hour.
-
-// How much may have left an outbox without being accepted by the guest's machine. With the outbox's
-// 32 KB of talk and one more speech, this has to stay within 64 KB.
-const max_in_transit = 28 << 10
-
-// Nothing wakes a task when the guest's machine accepts more, so it has to ask.
-const poll_interval = 50ms
 
 // A connection's lines are delayed if they come faster than this. Otherwise one player could drown
 // out the others.
@@ -28,10 +20,10 @@ const pace = BucketLimit { n: 5, per: 1s, burst: 60 }
 
 pub const options: listener.Options = listener.Options {
   idle_timeout: 1h,  // Players only listen while they wait for their friends.
-  write_timeout: max_stall,
+  write_timeout: backlog.max_stall,
   shutdown_timeout: 4s,
   files_per_connection: 0,
-  memory_per_connection: 160 << 10,  // a full outbox, and the lines that are being held back
+  memory_per_connection: 160 << 10,  // a full outbox, and the lines that are being delayed
   limits: tasks.Limits { cpu: :per_slice(10s), memory: 4 << 20 },
 }
 
@@ -46,21 +38,19 @@ fn tell(guest: GuestId, text: Str) { inn.change((inn, tx) => inn.mail.tell(edit 
 type Session {
   allowance: Bucket,
   is_overlong: Bool = false,  // The start of this line has been dropped.
-  has_hung_up: Bool = false,  // They may still be reading.
-  sent_size: Int = 0,
-  last_sent: MonotonicTime,
+  transit: Transit,
 }
 
 pub fn handle_connection(edit connection: listener.Connection) {
   guest = Guest { id: inn.change((inn, _) => inn.mail.add_guest()) }
   tell(guest.id, help.welcome)
   now = Clock.monotonic()
-  var session = Session { allowance: Bucket.full(pace, now), last_sent: now }
+  var session = Session { allowance: Bucket.full(pace, now), transit: Transit(now) }
   loop {
     if session.deliver(edit connection, guest.id) {
       if shared_state.read(Shared, inn => inn.mail.outbox_of(guest.id).is_last) { return }
     } else if not session.can_obey_line(connection, guest.id) {
-      session.wait_for_room(edit connection, guest.id)
+      session.transit.wait_for_room(edit connection, mail.notify_for(guest.id))
       continue
     }
 
@@ -70,47 +60,18 @@ pub fn handle_connection(edit connection: listener.Connection) {
   }
 }
 
-// What the listener is saving up, to send with the answers to lines that have already arrived.
-fn Session.held_back(self, socket: net.ConnId) -> Int { @sent_size - Net.bytes_written(socket) }
-
-// The socket would take hundreds of KB, which the outbox couldn't count and news would wait behind.
-fn Session.room(self, socket: net.ConnId) -> Int {
-  // A connection that's about to end has no more news to wait for.
-  if @has_hung_up or listener.is_draining() { return Int.max_value() }
-
-  max_in_transit - @held_back(socket) - Net.unacked_bytes(socket)
-}
-
 // Sends what there's room for, and returns whether that was all. It doesn't flush short answers,
 // since after a hang-up that would end the connection before the guest's last lines were obeyed.
 fn Session.deliver(edit self, edit connection: listener.Connection, guest: GuestId) -> Bool {
   loop {
-    piece = shared_state.read(
-      Shared,
-      inn => copy inn.mail.outbox_of(guest).unsent.first_items(piece_size),
-    )
+    piece = shared_state.read(Shared, inn => copy inn.mail.outbox_of(guest).next_piece())
     if piece.is_empty() { return true }
-    if @room(connection.socket) < piece.size { return false }
+    if not @transit.has_room(connection.socket, piece.size) { return false }
 
-    connection.send(piece)
-    @sent_size += piece.size
-    @last_sent = Clock.monotonic()
+    @transit.send(edit connection, piece)
     inn.change((inn, _) => inn.mail.mark_sent(guest, piece.size))
-
-    // A machine is slow to acknowledge one large write, and so would seem to have fallen behind.
-    if @held_back(connection.socket) > 2 * piece_size { connection.flush() }
+    @transit.flush_if_large(edit connection)
   }
-}
-
-// It looks for room whenever mail is added too, so that a guest who keeps up misses none.
-fn Session.wait_for_room(edit self, edit connection: listener.Connection, guest: GuestId) {
-  if Clock.monotonic() - @last_sent >= max_stall { fail listener.EndReason.aborted }
-
-  connection.flush()
-  socket = connection.socket
-  woken_by =
-    connection.wait_for(mail.notify_for(guest), poll_interval, () => @room(socket) >= piece_size)
-  if woken_by is :peer_closed { @has_hung_up = true }
 }
 
 // A guest who is behind can still move, talk or quit, though we can't wait here for them to.
@@ -128,7 +89,7 @@ fn has_mail(guest: GuestId) -> Bool {
 fn Session.next_line(edit self, edit connection: listener.Connection, guest: GuestId) -> List<u8>? {
   now = Clock.monotonic()
   if @allowance.remaining(pace, now) == 0 {
-    @pause(edit connection, guest, @allowance.time_until_refill(pace, now))
+    @wait_for_pace(edit connection, guest, @allowance.time_until_refill(pace, now))
     return none
   }
 
@@ -156,11 +117,17 @@ fn Session.count_line(edit self) {
   :allowed = @allowance.try_take(pace, Clock.monotonic()) else panic("a read waits for its turn")
 }
 
-// If the connection ends here, the lines that were waiting are dropped.
-fn Session.pause(self, edit connection: listener.Connection, guest: GuestId, delay: Duration) {
+// A hang-up ends the connection here, and drops the delayed lines, unlike one that comes during
+// `Transit.wait_for_room`. Taking them could last minutes, while every turn waited for their seat.
+fn Session.wait_for_pace(
+  self,
+  edit connection: listener.Connection,
+  guest: GuestId,
+  delay: Duration,
+) {
   connection.flush()
   if listener.is_draining() { fail listener.EndReason.draining }
-  if @has_hung_up { fail listener.EndReason.closed }  // `wait_for` says so only once.
+  if @transit.has_hung_up { fail listener.EndReason.closed }  // `wait_for` says so only once.
   if connection.wait_for(mail.notify_for(guest), delay, () => has_mail(guest)) is :peer_closed {
     fail listener.EndReason.closed
   }

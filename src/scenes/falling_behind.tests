@@ -17,7 +17,7 @@ fn flood(caravan: Str, visits: Int) {
   }
 }
 
-// The blank lines hold back the rest for 5 seconds, by when its sender has stopped reading.
+// The blank lines delay the rest for 5 seconds, by when its sender has stopped reading.
 fn type_for_later(connection: Str, lines: Str) { _ = send(connection, "\n".repeat(85) + lines) }
 
 // Bob starts journeys in which no person moves, until he hears these. Returns all that he heard.
