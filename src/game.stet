@@ -19,8 +19,8 @@ pub type Phase = packing | declaring | choosing | balking(Road) | over
 
 data Trader {
   has_left: Bool = false,
-  purse: Int = 0,           // Tolls and fines can take this below zero.
-  rewards: Int = 0,         // These are apart from the purse, as they'd show who has been lying.
+  public_coins: Int = 0,    // from tolls and fines, which can take this below zero
+  rewards: Int = 0,         // These are secret until the market, as they'd show who has been lying.
   move: Move? = none,       // in this turn
   declared: Goods? = none,  // at this fork
 
@@ -31,8 +31,16 @@ data Trader {
 
 fn Trader.is_awaited(self) -> Bool { @move is none and not @has_left }
 
+// All of a trader's coins. It's wide enough that the sum can't crash a look or the market.
+fn Trader.purse(self) -> i128 { i128(@public_coins) + @rewards }
+
 fn Trader.standing(self) -> Standing {
-  Standing { purse: @purse, declared: @declared, is_awaited: @is_awaited(), has_left: @has_left }
+  Standing {
+    known_coins: @public_coins,
+    declared: @declared,
+    is_awaited: @is_awaited(),
+    has_left: @has_left,
+  }
 }
 
 pub type Game {
@@ -73,8 +81,8 @@ pub type Game {
     if old @phase is not :over { @turn + turns_left(self) <= old @turn + turns_left(old self) }
   }
 
-  // A purse changes only by its owner's tolls and fines, rewards only by their bluffs, and a packed
-  // bag only by the road or by being opened. `play` claims this too, after its move.
+  // A purse changes only by its owner's tolls, fines and bluffs, and a packed bag only by the road
+  // or by being opened. `play` claims this too, after its move.
   claim every pub method except [play] { is_settled(old self, self) }
 
   // A reward is never taken back, or paid for out of another's.
@@ -244,7 +252,7 @@ pub fn Game.view(self, seat: Seat) -> List<Event> {
   }
 
   var standings = @traders.map(trader => trader.standing())
-  standings[seat].purse = i128(@traders[seat].purse) + @traders[seat].rewards
+  standings[seat].known_coins = @traders[seat].purse()
   events.push(:standings(standings))
   if @traders[seat].move is some(move) { events.push(:noted(move)) }
   match @phase {
@@ -405,12 +413,14 @@ fn add_to_tally(tally: Int, change: Int) -> Int { tally + change }
 fn charge(edit traders: List<Trader>, payers: [Seat], coins: Int) {
   claim traders.size == old traders.size and every seat, was in old traders {
     now = traders[seat]
-    now == Trader { ..was, purse: now.purse }
-      and now.purse == was.purse - if payers.has(seat) { coins } else { 0 }
+    now == Trader { ..was, public_coins: now.public_coins }
+      and now.public_coins == was.public_coins - if payers.has(seat) { coins } else { 0 }
   }
 
   for seat, edit trader in traders {
-    if payers.has(seat) { trader.purse = add_to_tally(trader.purse, -coins) }
+    if payers.has(seat) {
+      trader.public_coins = add_to_tally(trader.public_coins, -coins)
+    }
   }
 }
 
@@ -426,12 +436,16 @@ fn Game.open(edit self, seat: Seat, road: Road, moves: [Move?], edit news: News)
 
   claim every other, was in old @traders {
     now = @traders[other]
-    now == Trader { ..was, purse: now.purse, is_opened: was.is_opened or other == seat }
-      and now.purse == was.purse + fines(moves, seat, has_told_truth(old self, seat), other)
+    is_opened = was.is_opened or other == seat
+    gain = fines(moves, seat, has_told_truth(old self, seat), other)
+    now == Trader { ..was, public_coins: now.public_coins, is_opened }
+      and now.public_coins == was.public_coins + gain
   }
 
   // Telling the truth never costs a fine.
-  claim if has_told_truth(old self, seat) { @traders[seat].purse >= (old @traders)[seat].purse }
+  claim if has_told_truth(old self, seat) {
+    @traders[seat].public_coins >= (old @traders)[seat].public_coins
+  }
 
   claim unopened_count(@traders) == unopened_count(old @traders) - 1
   claim true_weight(@donkey.bags[seat]) <= @route[@fork_index].share(road)
@@ -442,7 +456,7 @@ fn Game.open(edit self, seat: Seat, road: Road, moves: [Move?], edit news: News)
   accusers = accusers_of(seat, moves)
   owed = if was_honest { fine } else { -fine }
   charge(edit @traders, accusers, owed)
-  @traders[seat].purse = add_to_tally(@traders[seat].purse, owed * accusers.size)
+  @traders[seat].public_coins = add_to_tally(@traders[seat].public_coins, owed * accusers.size)
 
   thrown = @donkey.cut_down(seat, @fork().share(road))
   @traders[seat].is_opened = true
@@ -507,8 +521,8 @@ fn Game.sell(edit self, edit news: News) {
     // This makes the proof of the announcement much quicker.
     invariant sales.size == seat and every at, sale in sales { is_fair_sale(self, at, sale) }
 
-    purse = add_to_tally(@traders[seat].purse, @traders[seat].rewards)
-    sales.push(Sale { seat, bag, purse, total: add_to_tally(purse, bag.value()) })
+    purse = @traders[seat].purse()
+    sales.push(Sale { seat, bag, purse, total: purse + bag.value() })
   }
 
   contenders = sales.filter(sale => not @traders[sale.seat].has_left)

@@ -32,7 +32,7 @@ fn Game.vote_all(edit self, roads: List<Road>) -> News {
   @play_all(roads.map(road => Move.vote(road)))
 }
 
-fn Game.purses(self) -> List<Int> { @traders.map(trader => trader.purse) }
+fn Game.public_coins(self) -> List<Int> { @traders.map(trader => trader.public_coins) }
 
 test "once all have packed, each hears the total weight and sees only their own bag" {
   var game = unpacked([easy])
@@ -65,12 +65,12 @@ test "a vote can be changed until the last one is in" {
 test "only those who voted for the bridge pay, and only if it's taken" {
   var game = packed([easy, easy, easy])
   _ = game.vote_all([:bridge, :ford, :bridge, :climb])
-  expect game.purses() == [-3, 0, -3, 0]
+  expect game.public_coins() == [-3, 0, -3, 0]
 
   // Seat 1 is driving now, and breaks the tie.
   news = game.vote_all([:bridge, :ford, :bridge, :ford])
   expect news.heard_by(0).has(:crossed(:ford))
-  expect game.purses() == [-3, 0, -3, 0]
+  expect game.public_coins() == [-3, 0, -3, 0]
 }
 
 test "the market pays for what survived, less tolls" {
@@ -107,7 +107,7 @@ test "a load that's exactly at the limit crosses" {
 test "a liar pays each accuser, and is cut down to a fair share" {
   var game = balking()
   heard = game.accuse([3, 0, 0, 1]).heard_by(2)
-  expect game.purses() == [-4, 2, 2, 0]
+  expect game.public_coins() == [-4, 2, 2, 0]
   expect game.donkey.bags[0].goods == Goods { salt: 3 }
   expect heard.filter(event => event is :weighed(_)) == [:weighed(48), :weighed(42)]
   expect heard.has(:crossed(:climb))
@@ -116,7 +116,7 @@ test "a liar pays each accuser, and is cut down to a fair share" {
 test "opening an honest, light bag costs the accusers, and the donkey balks again" {
   var game = balking(), news = News()
   expect game.accuse([1, 1, 1, 0]).heard_by(0).has(:balked(:climb, 60, 56))
-  expect game.purses() == [-2, 4, -2, 0]
+  expect game.public_coins() == [-2, 4, -2, 0]
   expect game.donkey.bags[1].goods == cargo[1]
   expect game.play(0, :open(1), edit news) fails :already_opened
 }
@@ -134,9 +134,9 @@ test "a tied vote for a bag goes to the driver's choice" {
 test "those who voted for the bridge still pay after a balk" {
   var game = packed([Fork { ..steep, bridge: 14 }, easy])
   _ = game.vote_all([:ford, :bridge, :bridge, :climb])
-  expect game.purses() == [0, 0, 0, 0]
+  expect game.public_coins() == [0, 0, 0, 0]
   _ = game.accuse([0, 1, 2, 3])
-  expect game.purses() == [0, -3, -3, 0]
+  expect game.public_coins() == [0, -3, -3, 0]
 }
 
 test "when time runs out, the silent carry a spare bag and the donkey takes the ford" {
@@ -168,7 +168,7 @@ test "declaring nothing is fined like a lie, whatever was declared at the last f
   game.time_out(edit news)
   _ = game.play_all(List.filled(4, Move.vote(:climb)))
   _ = game.accuse([0, 0, 0, 0])
-  expect game.purses() == [-6, 2, 2, 2]
+  expect game.public_coins() == [-6, 2, 2, 2]
 }
 
 test "nobody waits for a trader who has left, who can't win" {
@@ -202,7 +202,7 @@ test "a reward shows in my own purse, and nobody else can tell it from the truth
     _ = game.play_all([secret, pots, pots, pots].map(goods => Move.pack(goods)))
     _ = game.play_all(List.filled(4, Move.declare(pots)))
     news = game.play_all(List.filled(4, Move.vote(:bridge)))
-    expect game.view(0).any(event => event is :standings(rows) and rows[0].purse == purse)
+    expect game.view(0).any(event => event is :standings(rows) and rows[0].known_coins == purse)
     seen.push(news.heard_by(1) + game.view(1))
   }
 
@@ -211,7 +211,8 @@ test "a reward shows in my own purse, and nobody else can tell it from the truth
 
 test "a look doesn't crash, however large my purse and rewards" {
   var game = unpacked([easy])
-  game.traders[0].purse = Int.max_value()
+  game.traders[0].public_coins = Int.max_value()
   game.traders[0].rewards = 2
-  expect game.view(0).any(event => event is :standings(rows) and rows[0].purse > Int.max_value())
+  expect game.view(0)
+    .any(event => event is :standings(rows) and rows[0].known_coins > Int.max_value())
 }

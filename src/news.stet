@@ -19,12 +19,12 @@ pub data Opening {
   thrown: Goods,
 }
 
-// A trader's result. `purse` is what they had gained or lost on the road, with their rewards.
-pub data Sale { seat: Seat, bag: Bag, purse: Int, total: Int }
+// A trader's result. A purse is all that they gained or lost on the road: tolls, fines and rewards.
+pub data Sale { seat: Seat, bag: Bag, purse: i128, total: i128 }
 
-// What everyone may know of a trader. Only your own purse includes the rewards for bluffs, and
-// it's wide enough that adding them can't crash a look.
-pub data Standing { purse: i128, declared: Goods?, is_awaited: Bool, has_left: Bool }
+// What one who looks may know of a trader. `known_coins` is as much of their purse as that, so it
+// leaves out the rewards of anyone but the looker.
+pub data Standing { known_coins: i128, declared: Goods?, is_awaited: Bool, has_left: Bool }
 
 pub type Event =
   | asked_to_pack

@@ -138,7 +138,7 @@ spec fn has_crossed(was: Game, now: Game) -> Bool {
 
 spec fn pays_tolls(was: Game, road: Road, now: Game) -> Bool {
   now.traders.size == was.traders.size and every seat, trader in was.traders {
-    now.traders[seat].purse == trader.purse - toll_due(was, road, trader.backed)
+    now.traders[seat].public_coins == trader.public_coins - toll_due(was, road, trader.backed)
       and now.traders[seat].is_opened == trader.is_opened
   }
 }
@@ -150,10 +150,10 @@ spec fn faces_road(was: Game, road: Road, now: Game, seat: Int, vote: Road?, gai
 
   (before, after) = (was.traders[seat], now.traders[seat])
   if has_crossed(was, now) {
-    after.purse == before.purse + gain - toll_due(was, road, vote)
+    after.public_coins == before.public_coins + gain - toll_due(was, road, vote)
   } else {
     now.phase == :balking(road)
-      and after.purse == before.purse + gain
+      and after.public_coins == before.public_coins + gain
       and after.backed == vote
       and after.declared == before.declared
   }
@@ -225,10 +225,10 @@ spec fn is_outcome(was: Game, moves: [Move?], now: Game) -> Bool {
   if not rewards_only_bluffs(was, moves, now) { return false }
   opens_only_by_vote(was, moves, now) and every seat, trader in was.traders {
     match was.phase {
-      :packing => now.traders[seat].purse == trader.purse
+      :packing => now.traders[seat].public_coins == trader.public_coins
         and now.traders[seat].declared is none
         and is_as_packed(was.donkey.bags[seat], moves[seat], now.donkey.bags[seat])
-      :declaring | :over => now.traders[seat].purse == trader.purse
+      :declaring | :over => now.traders[seat].public_coins == trader.public_coins
         and now.traders[seat].declared == trader.declared
         and now.donkey == was.donkey
       :choosing => {
@@ -298,7 +298,7 @@ spec fn is_fair_sale(game: Game, seat: Int, sale: Sale) -> Bool {
   require 0 <= seat < game.traders.size
 
   (sale.seat, sale.bag) == (seat, game.donkey.bags[seat])
-    and sale.purse == game.traders[seat].purse + game.traders[seat].rewards
+    and sale.purse == game.traders[seat].public_coins + game.traders[seat].rewards
     and sale.total == true_price(sale.bag) + sale.purse
 }
 
@@ -355,8 +355,8 @@ spec fn is_own(game: Game, seat: Seat, event: Event) -> Bool {
     :standings(standings) => standings.size == game.traders.size
       and every other, trader in game.traders {
         standings[other].declared == trader.declared
-          and standings[other].purse
-            == trader.purse + if other == seat { trader.rewards } else { 0 }
+          and standings[other].known_coins
+            == trader.public_coins + if other == seat { trader.rewards } else { 0 }
       }
     else => false
   }

@@ -47,7 +47,7 @@ fn wear(edit heap: List<Item>, road: Road) {
 data Player {
   seat: Size,
   heap: List<Item>,
-  purse: Int = 0,   // as the others know it
+  public_coins: Int = 0,
   bluffs: Int = 0,  // those that got through
   has_left: Bool = false,
   move: Move? = none,       // the latest in this turn
@@ -59,7 +59,7 @@ data Player {
   heard: List<Event> = [],
 }
 
-fn Player.coins(self) -> Int { @purse + 2 * @bluffs }
+fn Player.purse(self) -> Int { @public_coins + 2 * @bluffs }
 
 fn Player.is_awaited(self) -> Bool { @move is none and not @has_left }
 
@@ -151,8 +151,8 @@ pub fn Referee.view(self, seat: Size) -> List<Event> {
 
   standings = @players.map(player => {
     Player { declared, has_left, .. } = player
-    purse = if player.seat == seat { player.coins() } else { player.purse }
-    Standing { purse, declared, has_left, is_awaited: player.is_awaited() }
+    known_coins = if player.seat == seat { player.purse() } else { player.public_coins }
+    Standing { known_coins, declared, has_left, is_awaited: player.is_awaited() }
   })
 
   own_move: List<Event> = if @players[seat].move is some(move) { [:noted(move)] } else { [] }
@@ -246,8 +246,8 @@ fn Referee.open(edit self, seat: Size) {
   accusers = @seats(player => player.move == :open(seat) and player.seat != seat)
   for accuser in accusers {
     (payer, payee) = if was_honest { (accuser, seat) } else { (seat, accuser) }
-    @players[payer].purse -= 2
-    @players[payee].purse += 2
+    @players[payer].public_coins -= 2
+    @players[payee].public_coins += 2
   }
 
   share = @share()
@@ -282,7 +282,7 @@ fn Referee.balk_or_cross(edit self) {
   if @road is :bridge {
     toll = @route[@forks_crossed].toll
     payers = @seats(player => player.road_vote == :bridge)
-    for seat in payers { @players[seat].purse -= toll }
+    for seat in payers { @players[seat].public_coins -= toll }
     @tell_all([:toll_paid(toll, payers)])
   }
 
@@ -316,7 +316,7 @@ fn Referee.sell(edit self) {
   @want = :nothing
   sales = @players.map(player => {
     Player { seat, heap, .. } = player
-    purse = player.coins()
+    purse = player.purse()
     Sale { seat, bag: @as_bag(goods_in(heap)), purse, total: heap.sum(it => it.price()) + purse }
   })
 

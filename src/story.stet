@@ -124,9 +124,9 @@ fn tally(votes: [Text?], names: [Text]) -> Text {
 
 fn standing_list(standings: [Standing], names: [Text]) -> Text {
   var rows: List<List<Text>> = [["trader", "purse", "turn", "declared"]]
-  for seat, Standing { purse, declared, is_awaited, has_left } in standings {
+  for seat, Standing { known_coins, declared, is_awaited, has_left } in standings {
     state = if has_left { "gone" } else if is_awaited { "thinking" } else { "decided" }
-    rows.push([names[seat], "{purse}", state, declared.map(goods => items(goods)) else "-"])
+    rows.push([names[seat], "{known_coins}", state, declared.map(goods => items(goods)) else "-"])
   }
 
   columns(rows)

@@ -91,9 +91,9 @@ test "a toll names its price and its payers" {
 }
 
 test "the standings show debts, and who is still awaited" {
-  thinking = Standing { purse: -3, declared: none, is_awaited: true, has_left: false }
-  decided = Standing { ..thinking, purse: 4, declared: salty.goods, is_awaited: false }
-  gone = Standing { ..thinking, purse: 0, is_awaited: false, has_left: true }
+  thinking = Standing { known_coins: -3, declared: none, is_awaited: true, has_left: false }
+  decided = Standing { ..thinking, known_coins: 4, declared: salty.goods, is_awaited: false }
+  gone = Standing { ..thinking, known_coins: 0, is_awaited: false, has_left: true }
   expect tell(:standings([thinking, decided, gone]), names).lines() == [
     "  trader  purse  turn      declared",
     "  ann     -3     thinking  -",
