@@ -464,11 +464,6 @@ fn Game.open(edit self, seat: Seat, road: Road, moves: [Move?], edit news: News)
   @announce(:opened(Opening { suspect, bag, was_honest, accusers, coins: fine, thrown }), edit news)
 }
 
-fn Game.gets_away_with_lie(self, seat: Seat) -> Bool {
-  trader = @traders[seat]
-  trader.declared is some(goods) and goods != @donkey.bags[seat].goods and not trader.is_opened
-}
-
 fn Game.cross(edit self, road: Road, edit news: News) {
   proved require @phase is :choosing, road == chosen_road(self)
   proved require nobody_has_moved(@traders)
@@ -490,23 +485,47 @@ fn Game.cross(edit self, road: Road, edit news: News) {
     }
   }
 
-  if road is :bridge {
-    toll = @fork().toll
-    payers = seats_where(@traders, trader => trader.backed == :bridge)
-    charge(edit @traders, payers, toll)
-    @announce(:toll_paid(toll, payers), edit news)
-  }
+  if road is :bridge { @take_toll(edit news) }
 
   // Declarations are judged before the road changes the bags.
-  bluffers = List.filled_by(@traders.size, seat => @gets_away_with_lie(seat))
+  has_bluffed = List.filled_by(@traders.size, seat => @gets_away_with_lie(seat))
   @donkey.cross(road)
   @announce(:crossed(road), edit news)
   @announce(@weighing(), edit news)
-  for seat, has_bluffed in bluffers {
-    if not has_bluffed { continue }
+  @reward_bluffs(has_bluffed, edit news)
+  @move_on(edit news)
+}
+
+fn Game.take_toll(edit self, edit news: News) {
+  proved require nobody_has_moved(@traders)
+
+  toll = @fork().toll
+  payers = seats_where(@traders, trader => trader.backed == :bridge)
+  charge(edit @traders, payers, toll)
+  @announce(:toll_paid(toll, payers), edit news)
+}
+
+fn Game.gets_away_with_lie(self, seat: Seat) -> Bool {
+  trader = @traders[seat]
+  trader.declared is some(goods) and goods != @donkey.bags[seat].goods and not trader.is_opened
+}
+
+// `has_bluffed` has an entry for each seat.
+fn Game.reward_bluffs(edit self, has_bluffed: [Bool], edit news: News) {
+  proved require has_bluffed.size == @traders.size
+
+  for seat, is_due in has_bluffed {
+    if not is_due { continue }
     @traders[seat].rewards = add_to_tally(@traders[seat].rewards, reward)
     @tell(:only(seat), :rewarded(reward), edit news)
   }
+}
+
+// Goes on to the next fork, or after the last one to the market.
+fn Game.move_on(edit self, edit news: News) {
+  proved require @phase is :choosing
+  claim turns_left(self) == turns_beyond_fork(old self)
+  claim @phase is :over or every trader in @traders { trader.declared is none }
 
   if @fork_index + 1 == @route.size { return @sell(edit news) }
 
