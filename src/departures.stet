@@ -25,7 +25,7 @@ pub fn Inn.say_goodbye(edit self, edit tx: Tx, guest: GuestId, farewell: Str) {
 // This waits for the end of a change, so that nobody can win a journey whose end they won't hear.
 // One departure's news may take another guest over the limit.
 fn Inn.cut_off_the_overfull(edit self, edit tx: Tx) {
-  claim @mail.overfull.is_empty()
+  claim @mail.overfull.is_empty() and has_cut_off_all_marked(@mail)
 
   while @mail.overfull.first() is some(guest) {
     @say_goodbye(edit tx, guest, "You fell too far behind. Goodbye.")

@@ -8,7 +8,7 @@ import ./caravan { Caravan, Member }
 import ./command { Order }
 import ./game { min_traders }
 import ./journey { Draw, Journey }
-import ./mail { GuestId, Mail }
+import ./mail { GuestId, Mail, has_cut_off_all_marked }
 import ./news { News }
 import ./refusal { Refusal }
 import ./speech
@@ -43,6 +43,8 @@ pub fn change<R: Owned, E>(
 }
 
 fn Inn.apply<R, E>(edit self, edit tx: Tx, f: fn(edit Inn, edit Tx) -> R fails E) -> R fails E {
+  claim if succeeds { has_cut_off_all_marked(@mail) }
+
   outcome = f(edit self, edit tx)
   @cut_off_the_overfull(edit tx)
   outcome

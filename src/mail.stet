@@ -16,6 +16,29 @@ pub type Mail {
   outboxes: Table<GuestId, Outbox> = Table(),
   next_guest: GuestId = 0,
   pub readonly overfull: List<GuestId> = [],  // those who are to be cut off as this change ends
+  marked: ProofOnly<List<GuestId>> = proof_only([]),  // all who have ever been in `overfull`
+}
+  claim every guest in @overfull { @marked.has(guest) }
+  claim every method {
+    every guest in old @marked { @marked.has(guest) }
+  }
+
+  // The only way out of `overfull` is for that guest's outbox to end.
+  claim every guest in @marked { @overfull.has(guest) or has_ended(self, guest) }
+
+  // No id is used twice, so a new guest's outbox can't take the place of one that has ended.
+  claim every guest in @marked { guest < @next_guest }
+  claim every guest: GuestId {
+    if @outboxes.has(guest) { guest < @next_guest }
+  }
+
+// Nothing more can be added to this guest's outbox, or it has gone with their connection.
+spec fn has_ended(mail: Mail, guest: GuestId) -> Bool {
+  if mail.outboxes.get(guest) is some(outbox) { outbox.is_last } else { true }
+}
+
+pub spec fn has_cut_off_all_marked(mail: Mail) -> Bool {
+  every guest in mail.marked { has_ended(mail, guest) }
 }
 
 pub fn Mail.new() -> Mail { Mail {} }
@@ -38,7 +61,11 @@ pub fn Mail.remove_guest(edit self, guest: GuestId) { @outboxes.remove(guest) }
 pub fn Mail.tell(edit self, edit tx: Tx, guest: GuestId, text: Str) {
   claim if Outbox.add returned true { @overfull.has(guest) } else { @overfull == old @overfull }
 
-  if @outboxes.at_to_edit(guest).add(on_the_wire(text)) { @overfull.push_unique(guest) }
+  if @outboxes.at_to_edit(guest).add(on_the_wire(text)) {
+    @overfull.push_unique(guest)
+    @marked = proof_only(@marked + [guest])
+  }
+
   tx.wake_all(notify_for(guest))
 }
 
@@ -52,6 +79,8 @@ pub fn Mail.tell_talk(edit self, edit tx: Tx, guest: GuestId, text: Str) {
 
 // Tells a guest one last thing, after which the connection ends.
 pub fn Mail.end_outbox(edit self, edit tx: Tx, guest: GuestId, text: Str) {
+  claim has_ended(self, guest)
+
   @tell(edit tx, guest, text)
   @outboxes.at_to_edit(guest).end()
   @overfull.retain(other => other != guest)
