@@ -1,4 +1,6 @@
-// Plays many full caravans at once against the built server, over real sockets, and floods another.
+// Puts the built server under load, with ordinary clients on real sockets: many caravans at once, a
+// flood, and a sudden hang-up. A test that needs a client with a small receive buffer or a
+// half-closed socket goes in slow_reader.py. One that needs no real socket goes in src/scenes/.
 import exec
 import net
 import settings
@@ -11,74 +13,112 @@ const caravan_size = 7
 const loads: [Str] = ["6 salt", "6 sponges", "6 wool", "6 pots", "2 salt 2 sponges 1 wool 1 pot"]
 const roads: [Str] = ["ford", "bridge", "climb"]
 
+// The connection only borrows the socket, which closes when this is dropped.
+type Client { socket: net.Conn, connection: listener.Connection }
+
+fn Client.new(port: net.Port) -> Client {
+  socket = net.connect("127.0.0.1", port)
+  connection = listener.wrap_outgoing(socket.id(), 30s)
+  Client { socket, connection }
+}
+
+fn Client.send(edit self, text: Str) { @connection.send(text) }
+
+fn Client.read_line(edit self) -> Text { @connection.read_line(1000).utf8_lossy() }
+
+fn Client.read_until(edit self, wanted: Str) {
+  while @read_line() != wanted {}
+}
+
+// Decides one trader's moves.
+type Trader {
+  caravan: Int,
+  seat: Int,
+  forks: Int = 0,
+  suspect: Text = "",
+  has_seen_opening: Bool = false,  // at this fork
+}
+
+fn Trader.name(self) -> Text { "trader{@seat}" }
+
+fn Trader.always_declares_wool(self) -> Bool { @seat % 2 == 1 }
+
+// Returns what to type, if this line calls for anything.
+fn Trader.answer(edit self, line: Str) -> Text? {
+  if line.starts_with("=== Fork") { (@forks, @has_seen_opening) = (@forks + 1, false) }
+  if line.contains("'s bag is opened") { @has_seen_opening = true }
+  if line.contains("  declared ") { @suspect = line.words().first() else panic("no name") }
+
+  if line.starts_with("{@name()} joins") and line.count(",") == caravan_size - 1 {
+    "start"
+  } else if line.starts_with("> Pack") {
+    "pack {loads[(@caravan + @seat) % loads.size]}"
+  } else if line.starts_with("> Declare") {
+    if @always_declares_wool() { "declare 6 wool" } else { "declare truth" }
+  } else if line.starts_with("> Vote for a road") {
+    "vote {roads[(@caravan + @forks + @seat / 3) % roads.size]}"
+  } else if line.starts_with("> Vote for a bag") {
+    if @has_seen_opening { _ = tasks.sleep(2s) }  // At a fork's later balks, a vote has to wait.
+    "open {@suspect}"
+  } else {
+    none
+  }
+}
+
+// Plays as far as the market, and returns all the lines that the trader heard.
+fn Trader.travel(edit self, port: net.Port, hired: Size) -> List<Text> {
+  var client = Client(port), heard = List<Text>()
+  client.send("join {@name()} caravan{@caravan}\n")
+  if hired > 0 { client.send("hire {hired}\nstart\n") }
+
+  loop {
+    line = client.read_line()
+    if line.starts_with("! ") { panic("a move was refused: {line}") }
+    if line.starts_with("> For another journey") { return heard }
+    if @answer(line) is some(reply) { client.send("{reply}\r\n") }
+    heard.push(line)
+  }
+}
+
 // Returns the number just before " lb".
 fn pounds_in(line: Str) -> Int {
   (before, _) = line.cut_text(" lb")
   before.words().last()?.to_int() else panic("no weight in {line}")
 }
 
-// Plays one trader as far as the market, and returns how many times the donkey balked.
-fn play(port: net.Port, caravan: Int, seat: Int, hired: Size = 0) -> Int {
-  socket = net.connect("127.0.0.1", port)
-  var server = listener.wrap_outgoing(socket.id(), 30s)
-  server.send("join trader{seat} caravan{caravan}\n")
-  if hired > 0 { server.send("hire {hired}\nstart\n") }
+fn check_weight(heard: [Text]) {
+  reading = heard.last_where(line => line.starts_with("The scale says")) else panic("no scale")
+  market = heard.find("=== The market ===") else panic("no market")
+  sold_weight = heard[market..].filter(line => line.ends_with(" lb)")).sum(line => pounds_in(line))
+  if sold_weight != pounds_in(reading) { panic("{reading} But the bags weigh {sold_weight}.") }
+}
 
-  var suspect = "", scale = 0, sold_weight = 0, is_at_market = false, balks = 0, forks = 0
-  var is_bluffing = false, bluffs = 0, rewards = 0, has_opened = false
-  loop {
-    line = server.read_line(1000).utf8_lossy()
-    if line.starts_with("! ") { panic("a move was refused: {line}") }
-    if line.starts_with("> For another journey") { break }
-
-    if line.starts_with("The scale says") { scale = pounds_in(line) }
-    if line.starts_with("THE DONKEY BALKS") { balks += 1 }
-    if line.starts_with("=== Fork") { forks += 1 }
-    if line.starts_with("=== The market") { is_at_market = true }
-    if is_at_market and line.ends_with(" lb)") { sold_weight += pounds_in(line) }
-    if line.contains("  declared ") { suspect = line.words().first() else panic("no name") }
-
-    // At a fork's later balks, a vote has to wait.
-    if line.contains("'s bag is opened") { has_opened = true }
-    if line.starts_with("=== Fork") { has_opened = false }
-    if line.starts_with("> Vote for a bag") and has_opened { _ = tasks.sleep(2s) }
-
-    // The odd seats always declare 6 wool.
+fn check_rewards(trader: Trader, heard: [Text]) {
+  var is_bluffing = false, bluffs = 0
+  for line in heard {
     if line.starts_with("Your bag: ") {
-      is_bluffing = seat % 2 == 1 and not line.contains("6 wool")
+      is_bluffing = trader.always_declares_wool() and not line.contains("6 wool")
     }
 
-    if line.starts_with("trader{seat}'s bag is opened") { is_bluffing = false }
+    if line.starts_with("{trader.name()}'s bag is opened") { is_bluffing = false }
     if line.starts_with("The donkey ") and is_bluffing { bluffs += 1 }
-    if line == "Your bluff earns 2 coins." { rewards += 1 }
-
-    reply = if line.starts_with("trader{seat} joins") and line.count(",") == caravan_size - 1 {
-      "start"
-    } else if line.starts_with("> Pack") {
-      "pack {loads[(caravan + seat) % loads.size]}"
-    } else if line.starts_with("> Declare") {
-      if seat % 2 == 0 { "declare truth" } else { "declare 6 wool" }
-    } else if line.starts_with("> Vote for a road") {
-      "vote {roads[(caravan + forks + seat / 3) % roads.size]}"
-    } else if line.starts_with("> Vote for a bag") {
-      "open {suspect}"
-    } else {
-      continue
-    }
-
-    server.send("{reply}\r\n")
   }
 
-  if forks != 4 { panic("there were {forks} forks") }
+  rewards = heard.count(line => line == "Your bluff earns 2 coins.")
   if rewards != bluffs {
     panic("{bluffs} bluffs got through, and {rewards} were rewarded")
   }
+}
 
-  if sold_weight != scale {
-    panic("the scale said {scale} lb, but the bags weigh {sold_weight}")
-  }
-
-  balks
+// Plays one trader's journey and checks what they heard. Returns how many times the donkey balked.
+fn play(port: net.Port, caravan: Int, seat: Int, hired: Size = 0) -> Int {
+  var trader = Trader { caravan, seat }
+  heard = trader.travel(port, hired)
+  forks = heard.count(line => line.starts_with("=== Fork"))
+  if forks != 4 { panic("there were {forks} forks") }
+  check_rewards(trader, heard)
+  check_weight(heard)
+  heard.count(line => line.starts_with("THE DONKEY BALKS"))
 }
 
 fn play_full_caravans(port: net.Port) {
@@ -101,29 +141,27 @@ const visits = 300
 const speeches = 58
 const speech_size = 490
 
-fn read_until(edit server: listener.Connection, wanted: Str) {
-  loop {
-    if server.read_line(1000) == wanted { return }
-  }
+// Returns Ann and Bob, who are alone in the caravan and have read everything so far.
+fn seat_ann_and_bob(port: net.Port, caravan: Str) -> (Client, Client) {
+  var ann = Client(port), bob = Client(port)
+  ann.send("join ann {caravan}\n")
+  ann.read_until("ann joins the caravan '{caravan}'. Here: ann. Waiting for 3 more.")
+  bob.send("join bob {caravan}\n")
+  arrival = "bob joins the caravan '{caravan}'. Here: ann, bob. Waiting for 2 more."
+  bob.read_until(arrival)
+  ann.read_until(arrival)
+  (ann, bob)
 }
 
 // Ann stops reading and Bob keeps up, while a stranger keeps joining, talking and quitting.
 fn flood(port: net.Port) {
-  (ann_socket, bob_socket) = (net.connect("127.0.0.1", port), net.connect("127.0.0.1", port))
-  var ann = listener.wrap_outgoing(ann_socket.id(), 30s)
-  var bob = listener.wrap_outgoing(bob_socket.id(), 30s)
-  ann.send("join ann oasis\n")
-  read_until(edit ann, "ann joins the caravan 'oasis'. Here: ann. Waiting for 3 more.")
-  bob.send("join bob oasis\n")
-  read_until(edit bob, "bob joins the caravan 'oasis'. Here: ann, bob. Waiting for 2 more.")
-
+  var (ann, bob) = seat_ann_and_bob(port, "oasis")
   for _ in 0..visits {
-    socket = net.connect("127.0.0.1", port)
-    var eve = listener.wrap_outgoing(socket.id(), 30s), heard = 0
+    var eve = Client(port), heard = 0
     eve.send("join eve oasis\n{"say {"x".repeat(speech_size)}\n".repeat(speeches)}quit\n")
-    read_until(edit eve, "Goodbye.")
+    eve.read_until("Goodbye.")
     loop {
-      line = bob.read_line(1000)
+      line = bob.read_line()
       if line == "eve has left." { break }
       if line.strip_prefix("eve says: ") is some(said) { heard += said.size }
     }
@@ -131,29 +169,20 @@ fn flood(port: net.Port) {
     if heard != speeches * speech_size { panic("bob heard only {heard} letters of a visit") }
   }
 
-  read_until(edit ann, "Some talk was skipped, because you fell behind.")
+  ann.read_until("Some talk was skipped, because you fell behind.")
   ann.send("look\n")
-  read_until(edit ann, "Here: ann, bob. Waiting for 2 more.")
+  ann.read_until("Here: ann, bob. Waiting for 2 more.")
   bob.send("say hello\n")
-  read_until(edit ann, "bob says: hello")
+  ann.read_until("bob says: hello")
 }
 
 // A reply to a closed socket fails, and that mustn't lose the lines that came before the hang-up.
 fn part_in_haste(port: net.Port) {
-  (ann_socket, bob_socket) = (net.connect("127.0.0.1", port), net.connect("127.0.0.1", port))
-  var ann = listener.wrap_outgoing(ann_socket.id(), 30s)
-  var bob = listener.wrap_outgoing(bob_socket.id(), 30s)
-  ann.send("join ann dune\n")
-  read_until(edit ann, "ann joins the caravan 'dune'. Here: ann. Waiting for 3 more.")
-  bob.send("join bob dune\n")
-  arrival = "bob joins the caravan 'dune'. Here: ann, bob. Waiting for 2 more."
-  read_until(edit bob, arrival)
-  read_until(edit ann, arrival)
-
+  var (ann, bob) = seat_ann_and_bob(port, "dune")
   bob.send("say bye\n".repeat(8))
-  Net.close(bob_socket)
+  Net.close(take bob.socket)
   for count in 0..8 {
-    if ann.read_line(1000) != "bob says: bye" { panic("ann heard only {count} of 8 speeches") }
+    if ann.read_line() != "bob says: bye" { panic("ann heard only {count} of 8 speeches") }
   }
 }
 

@@ -1,5 +1,7 @@
 #!/usr/bin/env python3
-# Slow readers, against the built server. It's in Python so as to give them small receive buffers.
+# Tests how much the built server lets pile up for a player, and what reaches them when they read.
+# It's in Python so as to give clients small receive buffers, or to close half of a socket. Its
+# floods are only there to put a player behind. Load from ordinary clients goes in run.stet.
 import os
 import socket
 import subprocess
