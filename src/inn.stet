@@ -39,6 +39,8 @@ pub fn new(turn_time: Duration) -> SharedState<Inn> {
 pub fn change<R: Owned, E>(
   f: pure fn(edit Inn, edit Tx) -> R fails E allowing clock.Rerunnable,
 ) -> R fails E {
+  claim if succeeds { Inn.apply returned _ }
+
   shared_state.change(Shared, (inn, tx) => inn.apply(edit tx, f))
 }
 

@@ -5,6 +5,7 @@ import net
 import shared_state
 import tasks
 import server/listener
+import ./backlog
 import ./bot
 import ./donkey
 import ./game
@@ -32,6 +33,7 @@ claim never uses bot.Bot.hear except [journey.Journey.move_bots]
 
 // No change leaves a guest over the limit, and none tells them goodbye but leaves them seated.
 claim never uses shared_state.change except [inn.change]
+claim never uses backlog.Outbox.end except [mail.Mail.end_outbox]
 claim never uses mail.Mail.end_outbox except [inn.Inn.say_goodbye]
 
 // A turn has to be well under the hour after which a silent connection is closed.
