@@ -85,8 +85,8 @@ None.
   closes once what was waiting has been sent.
 
 ### Computer traders
-- Any member may dismiss one, whoever hired it, but people can't be dismissed. A hire that would
-  pass seven traders is refused whole.
+- Any member may dismiss one, whoever hired it. A hire that would pass seven traders is refused
+  whole.
 - Each takes the first of `bot1`, `bot2` and so on that's free in the caravan. Its name is taken
   even if it would be the one to give up its seat. The roll call lists them in the order of hiring.
 - When the last person leaves, the caravan ends, along with any journey.
